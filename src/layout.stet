@@ -1,0 +1,93 @@
+// A layout: pieces of track, and which rail meets which at each joint.
+//
+// Every piece has two rails, A and B, and each of them reaches all of the piece's ends.
+
+pub table Kind | end_count: Int {
+  buffer       | 1
+  track        | 2
+  turnout      | 3
+  three_way    | 4
+  slip         | 4
+}
+
+pub type Rail = a | b
+
+// Positions in a Layout's `pieces` and `joints`.
+pub type PieceId = Size
+pub type JointId = Size
+
+pub data Piece { name: Text, kind: Kind }
+
+// One end of a piece. A piece's ends are numbered from 1.
+pub data End { piece: PieceId, number: Int }
+
+// If `is_crossed`, rail A of each piece meets rail B of the other. If not, A meets A and B meets B.
+pub data Joint { first: End, second: End, is_crossed: Bool }
+
+pub type Layout {
+  pub readonly pieces: List<Piece> = [],
+  pub readonly joints: List<Joint> = [],
+  piece_by_name: Map<Text, PieceId> = Map(),
+  joint_by_end: Map<End, JointId> = Map(),
+}
+  claim every joint in @joints {
+    joint.first.piece < @pieces.size and joint.second.piece < @pieces.size
+  }
+
+pub type LayoutError = name_taken | no_such_end(End) | end_taken(End)
+
+pub fn Layout.new() -> Layout { Layout {} }
+
+pub fn Layout.add_piece(edit self, name: Str, kind: Kind) -> ignorable PieceId {
+  if @piece_by_name.has(name) { fail LayoutError.name_taken }
+
+  piece = @pieces.size
+  @pieces.push(Piece { name, kind })
+  @piece_by_name[name] = piece
+  piece
+}
+
+// Joins two free ends, so that `first_rail` meets `second_rail`, and the other two rails meet too.
+pub fn Layout.join(
+  edit self,
+  first: End,
+  first_rail: Rail,
+  second: End,
+  second_rail: Rail,
+) -> ignorable JointId {
+  @check_free(first)
+  @check_free(second)
+  if first == second { fail LayoutError.end_taken(second) }
+
+  joint = @joints.size
+  @joints.push(Joint { first, second, is_crossed: first_rail != second_rail })
+  @joint_by_end[first] = joint
+  @joint_by_end[second] = joint
+  joint
+}
+
+fn Layout.check_free(self, end: End) {
+  if not @has_end(end) { fail LayoutError.no_such_end(end) }
+  if @joint_by_end.has(end) { fail LayoutError.end_taken(end) }
+}
+
+pub fn Layout.has_end(self, end: End) -> Bool {
+  end.piece < @pieces.size and 1 <= end.number <= @pieces[end.piece].kind.end_count
+}
+
+pub fn Layout.find_piece(self, name: Str) -> PieceId? { @piece_by_name.get(name) }
+
+pub fn Layout.joint_at(self, end: End) -> JointId? { @joint_by_end.get(end) }
+
+// The ends that nothing is joined to. One that's open by mistake can hide a conflict.
+pub fn Layout.open_ends(self) -> List<End> {
+  var ends = List<End>()
+  for id, piece in @pieces {
+    for number in 1..=piece.kind.end_count {
+      end = End { piece: id, number }
+      if @joint_at(end) is none { ends.push(end) }
+    }
+  }
+
+  ends
+}
