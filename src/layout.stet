@@ -34,12 +34,13 @@ pub type Layout {
     joint.first.piece < @pieces.size and joint.second.piece < @pieces.size
   }
 
-pub type LayoutError = name_taken | no_such_end(End) | end_taken(End)
+pub data NameTaken {}
+pub type JoinError = no_such_end(End) | end_taken(End)
 
 pub fn Layout.new() -> Layout { Layout {} }
 
 pub fn Layout.add_piece(edit self, name: Str, kind: Kind) -> ignorable PieceId {
-  if @piece_by_name.has(name) { fail LayoutError.name_taken }
+  if @piece_by_name.has(name) { fail NameTaken {} }
 
   piece = @pieces.size
   @pieces.push(Piece { name, kind })
@@ -57,7 +58,7 @@ pub fn Layout.join(
 ) -> ignorable JointId {
   @check_free(first)
   @check_free(second)
-  if first == second { fail LayoutError.end_taken(second) }
+  if first == second { fail JoinError.end_taken(second) }
 
   joint = @joints.size
   @joints.push(Joint { first, second, is_crossed: first_rail != second_rail })
@@ -67,8 +68,8 @@ pub fn Layout.join(
 }
 
 fn Layout.check_free(self, end: End) {
-  if not @has_end(end) { fail LayoutError.no_such_end(end) }
-  if @joint_by_end.has(end) { fail LayoutError.end_taken(end) }
+  if not @has_end(end) { fail JoinError.no_such_end(end) }
+  if @joint_by_end.has(end) { fail JoinError.end_taken(end) }
 }
 
 pub fn Layout.has_end(self, end: End) -> Bool {
@@ -78,6 +79,8 @@ pub fn Layout.has_end(self, end: End) -> Bool {
 pub fn Layout.find_piece(self, name: Str) -> PieceId? { @piece_by_name.get(name) }
 
 pub fn Layout.joint_at(self, end: End) -> JointId? { @joint_by_end.get(end) }
+
+pub fn Layout.end_name(self, end: End) -> Text { "{@pieces[end.piece].name}.{end.number}" }
 
 // The ends that nothing is joined to. One that's open by mistake can hide a conflict.
 pub fn Layout.open_ends(self) -> List<End> {

@@ -17,7 +17,7 @@ test "what's refused leaves the layout as it was" {
   before = layout
   free = End { piece, number: 3 }
 
-  expect layout.add_piece("slip", :track) fails :name_taken
+  expect layout.add_piece("slip", :track) fails NameTaken {}
   expect layout.join(free, :a, End { piece, number: each(1, 2, 3) }, :a) fails :end_taken(_)
   expect layout.join(End { piece, number: each(0, 5) }, :a, free, :a) fails :no_such_end(_)
   expect layout.join(free, :a, End { piece: 1, number: 1 }, :a) fails :no_such_end(_)

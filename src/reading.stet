@@ -1,0 +1,97 @@
+// Reads the text form of a layout, which README.md describes.
+import unicode
+import ./layout { End, Kind, Layout, PieceId, Rail }
+
+pub data BadLine { line_number: Int, problem: Problem }
+
+pub type Problem =
+  | unknown_word(Text)
+  | expected(form: Text)
+  | bad_name(Text)
+  | name_taken(Text)
+  | unknown_piece(Text)
+  | no_such_end(Text)
+  | end_taken(Text)
+
+pub fn Problem.message(self) -> Text {
+  match self {
+    :unknown_word(word) => "a line here can't begin with '{word}'"
+    :expected(form) => "expected {form}"
+    :bad_name(name) => "'{name}' can't be a name: use letters, digits, _ and -"
+    :name_taken(name) => "there's already a piece named {name}"
+    :unknown_piece(name) => "there's no piece named '{name}'"
+    :no_such_end(end) => "there's no end {end}"
+    :end_taken(end) => "{end} is joined twice"
+  }
+}
+
+// Pieces are read first, so that a joint can name one that comes after it.
+pub fn read_layout(text: Str) -> Layout {
+  var layout = Layout.new()
+  for_each_statement(text, (keyword, words) => {
+    if keyword != "join" { read_pieces(edit layout, keyword, words) }
+  })
+
+  for_each_statement(text, (keyword, words) => {
+    if keyword == "join" { read_joint(edit layout, words) }
+  })
+
+  layout
+}
+
+// Passes on each line's first word and its other words, and adds the line's number to a Problem.
+fn for_each_statement(text: Str, handle: fn(Str, [Str]) fails Problem) {
+  for index, line in text.trim_prefix("\u{feff}").lines() {
+    (statement, _comment) = line.cut('#')
+    words = statement.words().list()
+    if words.is_empty() { continue }
+
+    handle(words[0], words[1..]) catch problem { fail BadLine { line_number: index + 1, problem } }
+  }
+}
+
+fn read_pieces(edit layout: Layout, keyword: Str, names: [Str]) {
+  kind = Kind.from_name(keyword) else fail Problem.unknown_word(keyword)
+  if names.is_empty() { fail Problem.expected("{keyword} NAME...") }
+
+  for name in names {
+    if not is_name(name) { fail Problem.bad_name(name) }
+    layout.add_piece(name, kind) catch _ { fail Problem.name_taken(name) }
+  }
+}
+
+fn is_name(word: Str) -> Bool {
+  word.char_list().all(c => unicode.is_letter(c) or c is '0'..='9' | '_' | '-')
+}
+
+fn read_joint(edit layout: Layout, words: [Str]) {
+  [first_word, second_word, rails] = words else fail Problem.expected("join END END RAIL-RAIL")
+  first = read_end(layout, first_word)
+  second = read_end(layout, second_word)
+  (first_rail, second_rail) = read_rails(rails) else fail Problem.expected("A-A, A-B, B-A or B-B")
+
+  layout.join(first, first_rail, second, second_rail) catch e {
+    fail match e {
+      :no_such_end(end) => Problem.no_such_end(layout.end_name(end))
+      :end_taken(end) => Problem.end_taken(layout.end_name(end))
+    }
+  }
+}
+
+table read_rails(word: Str) -> (Rail, Rail)? {
+  "A-A" => (:a, :a)
+  "A-B" => (:a, :b)
+  "B-A" => (:b, :a)
+  "B-B" => (:b, :b)
+  else  => none
+}
+
+fn read_end(layout: Layout, word: Str) -> End {
+  (name, digits) = word.cut('.')
+  number = digits?.parse_digits(10) else fail Problem.expected("PIECE.NUMBER, not '{word}'")
+  End { piece: read_piece(layout, name), number }
+}
+
+fn read_piece(layout: Layout, name: Str) -> PieceId {
+  layout.find_piece(name) else fail Problem.unknown_piece(name)
+}

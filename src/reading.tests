@@ -1,0 +1,47 @@
+import ./layout { Joint, Piece }
+
+fn layout_error(text: Str) -> Text {
+  _ = read_layout(text) catch e { return "{e.line_number}: {e.problem.message()}" }
+  "accepted"
+}
+
+test "reads pieces and joints in any order, among comments and blank lines" {
+  layout = read_layout("\u{feff}join Süd.2 t-1.3 B-A # a joint\r\n\n  track\tSüd a\nturnout t-1")
+  expect layout.pieces == [
+    Piece { name: "Süd", kind: :track },
+    Piece { name: "a", kind: :track },
+    Piece { name: "t-1", kind: :turnout },
+  ]
+
+  (first, second) = (End { piece: 0, number: 2 }, End { piece: 2, number: 3 })
+  expect layout.joints == [Joint { first, second, is_crossed: true }]
+}
+
+test "a joint is crossed if its two rails have different letters" {
+  (rails, is_crossed) = each(("A-A", false), ("B-B", false), ("A-B", true), ("B-A", true))
+  expect read_layout("track a b\njoin a.1 b.1 {rails}").joints[0].is_crossed == is_crossed
+}
+
+test "a mistake in a layout is reported with its line" {
+  expect layout_error("") == "accepted"
+  expect layout_error("\nbridge a") == "2: a line here can't begin with 'bridge'"
+  expect layout_error("track") == "1: expected track NAME..."
+  expect layout_error("track a.b") == "1: 'a.b' can't be a name: use letters, digits, _ and -"
+  expect layout_error("track a\nslip a") == "2: there's already a piece named a"
+  expect layout_error("track a\njoin a.1 a.2") == "2: expected join END END RAIL-RAIL"
+  expect layout_error("track a\njoin a.1 a.2 A-C") == "2: expected A-A, A-B, B-A or B-B"
+  expect layout_error("track a\njoin a a.2 A-A") == "2: expected PIECE.NUMBER, not 'a'"
+  expect layout_error("track a\njoin a.1 b.2 A-A") == "2: there's no piece named 'b'"
+  expect layout_error("track a\njoin a.1 a.3 A-A") == "2: there's no end a.3"
+  expect layout_error("track a\njoin a.1 a.1 A-A") == "2: a.1 is joined twice"
+  expect layout_error("track a b\njoin a.1 b.1 A-A\njoin a.2 b.1 A-A") == "3: b.1 is joined twice"
+  expect layout_error("track a\njoin a.1 a.99999999999999999999 A-A")
+    == "2: expected PIECE.NUMBER, not 'a.99999999999999999999'"
+}
+
+test "a damaged layout is read or refused, with no panic" (position: u8, new_byte: u8?) {
+  var bytes = copy "track a b\nturnout t # c\njoin a.1 t.3 A-B\njoin b.2 a.2 B-B\n".bytes
+  index = Int(position) % bytes.size
+  if new_byte is some(byte) { bytes[index] = byte } else { bytes.truncate(index) }
+  _ = layout_error(bytes.utf8_lossy())
+}
