@@ -24,6 +24,15 @@ pub data End { piece: PieceId, number: Int }
 // If `is_crossed`, rail A of each piece meets rail B of the other. If not, A meets A and B meets B.
 pub data Joint { first: End, second: End, is_crossed: Bool }
 
+pub fn Rail.other(self) -> Rail {
+  if self == :a { :b } else { :a }
+}
+
+// The rail that this one touches, on the other side of the joint.
+pub fn Joint.rail_across(self, rail: Rail) -> Rail {
+  if @is_crossed { rail.other() } else { rail }
+}
+
 pub type Layout {
   pub readonly pieces: List<Piece> = [],
   pub readonly joints: List<Joint> = [],
