@@ -4,6 +4,8 @@ import ./layout { Joint, JointId, Layout, PieceId, Rail }
 // A move over a joint, from one of its pieces to the other. A path is a list of these.
 pub data Step { joint: JointId, from: PieceId, to: PieceId }
 
+pub fn Step.backward(self) -> Step { Step { joint: @joint, from: @to, to: @from } }
+
 pub spec fn is_step(layout: Layout, step: Step) -> Bool {
   if step.joint >= layout.joints.size { return false }
   joint = layout.joints[step.joint]

@@ -1,0 +1,75 @@
+// Finds where the track shorts itself.
+import ./forest { Forest }
+import ./layout { JointId, Layout }
+import ./reversing { Polarity, Step, agrees, agrees_at, confirm_reversing, is_reversing }
+
+// A reversing path, and the joint on it where the survey's polarity clashes.
+pub data Conflict { joint: JointId, path: List<Step> }
+
+// The polarity agrees everywhere but at the conflicts' joints. So every reversing path passes over
+// one of those, though there may be far more such paths than conflicts.
+pub data Survey { polarity: Polarity, conflicts: List<Conflict> }
+
+pub fn find_conflicts(layout: Layout) -> List<Conflict> {
+  // Every conflict is real.
+  claim every conflict in result { is_reversing(layout, conflict.path) }
+
+  // No reversing path is overlooked: each shares a joint with a conflict.
+  claim every path: List<Step> {
+    if is_reversing(layout, path) {
+      any step in path {
+        any conflict in result { conflict.joint == step.joint }
+      }
+    }
+  }
+
+  found = survey(layout, List.filled(layout.joints.size, true))
+  prove every path: List<Step> {
+    if is_reversing(layout, path) {
+      any step in path { not agrees_at(layout, found.polarity, step.joint) }
+    }
+  } by {
+    reversing.every_polarity_clashes(layout, found.polarity, path)
+  }
+
+  found.conflicts
+}
+
+// Looks for conflicts as if only the joints marked in `is_live` carried current.
+pub fn survey(layout: Layout, is_live: [Bool]) -> Survey {
+  require is_live.size == layout.joints.size
+
+  claim result.polarity.size == layout.pieces.size
+  claim every conflict in result.conflicts { is_live_and_reversing(layout, is_live, conflict.path) }
+  claim every id in 0..layout.joints.size {
+    if is_live[id] and not agrees_at(layout, result.polarity, id) {
+      any conflict in result.conflicts { conflict.joint == id }
+    }
+  }
+
+  trees = Forest.grow(layout, is_live)
+  var conflicts = List<Conflict>()
+  for id, joint in layout.joints {
+    invariant every conflict in conflicts { is_live_and_reversing(layout, is_live, conflict.path) }
+    invariant every done in 0..id {
+      if is_live[done] and not agrees_at(layout, trees.polarity, done) {
+        any conflict in conflicts { conflict.joint == done }
+      }
+    }
+
+    if not is_live[id] or agrees(trees.polarity, joint) { continue }
+    path = trees.loop_through(layout, id)
+    if not (confirm_reversing(layout, path) and path.all(step => is_live[step.joint])) {
+      panic("a clash and the tree around it make a live reversing path")
+    }
+
+    conflicts.push(Conflict { joint: id, path })
+  }
+
+  Survey { polarity: trees.polarity, conflicts }
+}
+
+pub spec fn is_live_and_reversing(layout: Layout, is_live: [Bool], path: [Step]) -> Bool {
+  is_reversing(layout, path)
+    and every step in path { step.joint < is_live.size and is_live[step.joint] }
+}

@@ -1,0 +1,56 @@
+// Layouts for the tests, and a slow model of the current in their rails.
+import random
+import ./layout { End, JointId, Kind, Layout, PieceId, Rail }
+import ./reading { read_layout }
+
+pub const oval_text: Str = embed "../layouts/oval.txt"
+pub const balloon_text: Str = embed "../layouts/balloon.txt"
+pub const wye_text: Str = embed "../layouts/wye.txt"
+
+pub fn oval() -> Layout { read_layout(oval_text) }
+pub fn balloon() -> Layout { read_layout(balloon_text) }
+pub fn wye() -> Layout { read_layout(wye_text) }
+
+// Up to `max_pieces` pieces, mostly track and turnouts, with nearly all of their ends paired off
+// at random. It may be empty or in several parts, and a piece may be joined to itself.
+pub fn random_layout(seed: Int, max_pieces: Int) -> Layout {
+  var rng = random.new(seed), layout = Layout.new()
+  for number in 0..rng.below(max_pieces + 1) {
+    kinds = Kind.all[..] + [Kind.track, Kind.track, Kind.track, Kind.turnout]
+    layout.add_piece("p{number}", kinds[rng.below(kinds.size)])
+  }
+
+  var ends = layout.open_ends()
+  rng.shuffle(edit ends)
+  for pair in ends.chunks(2) {
+    [first, second] = pair else continue
+    if rng.chance(0.95) {
+      layout.join(first, :a, second, if rng.chance(0.3) { :b } else { :a })
+    }
+  }
+
+  layout
+}
+
+// Whether current that's fed to some piece's rail A reaches its rail B, over these joints alone.
+pub fn shorts(layout: Layout, conducts: fn(JointId) -> Bool) -> Bool {
+  for piece in 0..layout.pieces.size {
+    var live = Set<(PieceId, Rail)>(), known = 0
+    live.add((piece, :a))
+    while live.size > known {
+      known = live.size
+      for id, joint in layout.joints {
+        if not conducts(id) { continue }
+        for rail in Rail.all {
+          met: Rail = if joint.is_crossed == (rail == :a) { :b } else { :a }
+          sides = [(joint.first.piece, rail), (joint.second.piece, met)]
+          if sides.any(side => live.has(side)) { live.extend(sides) }
+        }
+      }
+    }
+
+    if live.has((piece, Rail.b)) { return true }
+  }
+
+  false
+}
