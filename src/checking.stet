@@ -1,0 +1,59 @@
+// Checks a plan.
+part proofs/checking
+
+import ./conflicts { survey }
+import ./layout { JointId, Layout, PieceId, Rail }
+import ./plan { Plan, changes_section, cuts_off_every_section, is_isolated, is_safe }
+import ./reversing { Step, agrees_at, is_path, is_reversing }
+
+pub type Fault =
+  | missing_gap(JointId)    // The joint is on the edge of a section, and has no gap.
+  | short(List<Step>)       // This reversing path crosses no gap.
+  | unswitched(List<Step>)  // This one crosses gaps, but stays in one section or on the main track.
+
+pub fn find_faults(layout: Layout, plan: Plan) -> List<Fault> {
+  // A plan passes if it's safe, and only then.
+  claim result.is_empty() == is_safe(layout, plan)
+
+  // What each fault says is true.
+  claim every fault in result { is_real(layout, plan, fault) }
+
+  // A train's wheels bridge a gap, so one protects nothing unless a switch can match its two sides.
+  // That's why the gaps inside a section, or on the main track, count as live.
+  is_live = layout.joints.map(joint => not plan.is_border(joint))
+  found = survey(layout, is_live)
+
+  var faults = List<Fault>()
+  for id in 0..layout.joints.size {
+    invariant every fault in faults { is_real(layout, plan, fault) }
+    if not is_live[id] and not plan.gaps.has(id) { faults.push(:missing_gap(id)) }
+  }
+
+  for conflict in found.conflicts {
+    invariant every fault in faults { is_real(layout, plan, fault) }
+    crosses_gap = conflict.path.any(step => plan.gaps.has(step.joint))
+    faults.push(if crosses_gap { :unswitched(conflict.path) } else { :short(conflict.path) })
+  }
+
+  proof if faults.is_empty() {
+    polarity_shows_safety(layout, plan, found.polarity)
+  } else {
+    fault_shows_danger(layout, plan, faults[0])
+  }
+
+  faults
+}
+
+pub spec fn is_real(layout: Layout, plan: Plan, fault: Fault) -> Bool {
+  match fault {
+    :missing_gap(id) => id < layout.joints.size
+      and not plan.gaps.has(id)
+      and plan.section_of.get(layout.joints[id].first.piece)
+        != plan.section_of.get(layout.joints[id].second.piece)
+    :short(path) => is_reversing(layout, path)
+      and every step in path { not plan.gaps.has(step.joint) }
+    :unswitched(path) => is_reversing(layout, path)
+      and (any step in path { plan.gaps.has(step.joint) })
+      and every step in path { not changes_section(plan, step) }
+  }
+}

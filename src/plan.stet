@@ -1,0 +1,78 @@
+// A plan: where the gaps are, and which pieces are in isolated sections.
+import ./layout { Joint, JointId, Layout, PieceId }
+import ./reversing { Step, is_reversing }
+
+// Any number will do. Pieces with the same one share a switch for their polarity.
+pub type SectionId = Int
+
+// A gap cuts both rails of a joint. The pieces that are in no section are the main track, whose
+// polarity is fixed.
+pub data Plan { gaps: Set<JointId> = Set(), section_of: Map<PieceId, SectionId> = Map() }
+
+// Whether the joint is on the edge of a section.
+pub fn Plan.is_border(self, joint: Joint) -> Bool {
+  @section_of.get(joint.first.piece) != @section_of.get(joint.second.piece)
+}
+
+// The pieces of each section, in the layout's order.
+pub fn Plan.sections(self, layout: Layout) -> List<List<PieceId>> {
+  var members = Map<SectionId, List<PieceId>>()
+  for piece in 0..layout.pieces.size {
+    if @section_of.get(piece) is some(section) { members.get_or_insert(section, []).push(piece) }
+  }
+
+  members.values()
+}
+
+// The rest of this file says what makes a plan safe, in the terms of SPEC.md.
+
+pub spec fn changes_section(plan: Plan, step: Step) -> Bool {
+  plan.section_of.get(step.from) != plan.section_of.get(step.to)
+}
+
+// The path enters some section and leaves that same section, and it crosses a gap each time that
+// it enters or leaves any section.
+pub spec fn is_isolated(plan: Plan, path: [Step]) -> Bool {
+  enters_and_leaves = any entry in path {
+    changes_section(plan, entry) and plan.section_of.has(entry.to) and any exit in path {
+      changes_section(plan, exit)
+        and plan.section_of.get(exit.from) == plan.section_of.get(entry.to)
+    }
+  }
+
+  enters_and_leaves and every step in path {
+    if changes_section(plan, step) { plan.gaps.has(step.joint) }
+  }
+}
+
+// Every reversing path is isolated, so none lies within one section or within the main track.
+pub spec fn isolates_every_reversal(layout: Layout, plan: Plan) -> Bool {
+  every path: List<Step> {
+    if is_reversing(layout, path) { is_isolated(plan, path) }
+  }
+}
+
+// With the gaps cut, no unbroken metal leads from a piece's rail A to its rail B.
+pub spec fn leaves_no_short(layout: Layout, plan: Plan) -> Bool {
+  every path: List<Step> {
+    if is_reversing(layout, path) {
+      any step in path { plan.gaps.has(step.joint) }
+    }
+  }
+}
+
+// No track leads out of a section without a gap, not even a dead end. If it did, the section's
+// feed would meet its neighbor's, and throwing the switch would short them.
+pub spec fn cuts_off_every_section(layout: Layout, plan: Plan) -> Bool {
+  every id, joint in layout.joints {
+    if plan.section_of.get(joint.first.piece) != plan.section_of.get(joint.second.piece) {
+      plan.gaps.has(id)
+    }
+  }
+}
+
+pub spec fn is_safe(layout: Layout, plan: Plan) -> Bool {
+  isolates_every_reversal(layout, plan)
+    and leaves_no_short(layout, plan)
+    and cuts_off_every_section(layout, plan)
+}
