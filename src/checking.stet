@@ -3,7 +3,9 @@ part proofs/checking
 
 import ./conflicts { survey }
 import ./layout { JointId, Layout, PieceId, Rail }
-import ./plan { Plan, changes_section, cuts_off_every_section, is_isolated, is_safe }
+import ./plan {
+  Plan, can_be_wired, changes_section, cuts_off_every_section, is_isolated, is_safe, never_shorts,
+}
 import ./reversing { Step, agrees_at, is_path, is_reversing }
 
 pub type Fault =
@@ -14,6 +16,7 @@ pub type Fault =
 pub fn find_faults(layout: Layout, plan: Plan) -> List<Fault> {
   // A plan passes if it's safe, and only then.
   claim result.is_empty() == is_safe(layout, plan)
+  claim if result.is_empty() { can_be_wired(layout, plan) }
 
   // What each fault says is true.
   claim every fault in result { is_real(layout, plan, fault) }
@@ -26,17 +29,20 @@ pub fn find_faults(layout: Layout, plan: Plan) -> List<Fault> {
   var faults = List<Fault>()
   for id in 0..layout.joints.size {
     invariant every fault in faults { is_real(layout, plan, fault) }
+
     if not is_live[id] and not plan.gaps.has(id) { faults.push(:missing_gap(id)) }
   }
 
   for conflict in found.conflicts {
     invariant every fault in faults { is_real(layout, plan, fault) }
+
     crosses_gap = conflict.path.any(step => plan.gaps.has(step.joint))
     faults.push(if crosses_gap { :unswitched(conflict.path) } else { :short(conflict.path) })
   }
 
   proof if faults.is_empty() {
     polarity_shows_safety(layout, plan, found.polarity)
+    prove never_shorts(layout, plan, found.polarity)
   } else {
     fault_shows_danger(layout, plan, faults[0])
   }

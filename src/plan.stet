@@ -1,5 +1,5 @@
 // A plan: where the gaps are, and which pieces are in isolated sections.
-import ./layout { Joint, JointId, Layout, PieceId }
+import ./layout { Joint, JointId, Layout, PieceId, Rail }
 import ./reversing { Step, is_reversing }
 
 // Any number will do. Pieces with the same one share a switch for their polarity.
@@ -75,4 +75,30 @@ pub spec fn is_safe(layout: Layout, plan: Plan) -> Bool {
   isolates_every_reversal(layout, plan)
     and leaves_no_short(layout, plan)
     and cuts_off_every_section(layout, plan)
+}
+
+pub spec fn can_be_wired(layout: Layout, plan: Plan) -> Bool {
+  any polarity: List<Rail> { never_shorts(layout, plan, polarity) }
+}
+
+// This is the harm, with no talk of paths. Feed the rails by `polarity`, and throw the switches of
+// any sections: no positive rail ever touches a negative one.
+pub spec fn never_shorts(layout: Layout, plan: Plan, polarity: [Rail]) -> Bool {
+  polarity.size == layout.pieces.size and every thrown: Set<SectionId> {
+    every id, joint in layout.joints {
+      first_sign = is_a_positive(plan, polarity, thrown, joint.first.piece)
+      second_sign = is_a_positive(plan, polarity, thrown, joint.second.piece)
+      plan.gaps.has(id) or joint.is_crossed == (first_sign != second_sign)
+    }
+  }
+}
+
+spec fn is_a_positive(
+  plan: Plan,
+  polarity: [Rail],
+  thrown: Set<SectionId>,
+  piece: PieceId,
+) -> Bool {
+  is_thrown = plan.section_of.get(piece) is some(section) and thrown.has(section)
+  (polarity.get(piece) == Rail.a) != is_thrown
 }
