@@ -2,14 +2,17 @@
 import cli
 import io
 import system
+import ./checking { find_faults }
 import ./conflicts { find_conflicts }
 import ./layout { Layout }
+import ./plan { Plan }
 import ./reading
 import ./report
 
 // Finds where a model railroad's track shorts itself by looping back.
 type Command =
-  | conflicts(layout: cli.FileOrDash)  // list the places where the track shorts
+  | conflicts(layout: cli.FileOrDash)                    // list the places where the track shorts
+  | check(layout: cli.FileOrDash, plan: cli.FileOrDash)  // check the gaps that you've planned
 
 Command is cli.Cli
 
@@ -34,6 +37,14 @@ fn main() -> u8 {
 fn run(command: Command) -> Answer {
   match command {
     :conflicts(file) => list_conflicts(load_layout(file))
+    :check(layout_file, plan_file) => {
+      if layout_file.file() is none and plan_file.file() is none {
+        fail BadInput { message: "the layout and the plan can't both be standard input" }
+      }
+
+      layout = load_layout(layout_file)
+      check_plan(layout, load_plan(layout, plan_file))
+    }
   }
 }
 
@@ -45,9 +56,22 @@ fn list_conflicts(layout: Layout) -> Answer {
   }
 }
 
+fn check_plan(layout: Layout, plan: Plan) -> Answer {
+  faults = find_faults(layout, plan)
+  Answer {
+    text: report.verdict(layout, plan, faults),
+    exit_code: if faults.is_empty() { exit_ok } else { exit_shorts },
+  }
+}
+
 fn load_layout(file: cli.FileOrDash) -> Layout {
   text = load_text(file)
   reading.read_layout(text) catch e { fail bad_line(file, e) }
+}
+
+fn load_plan(layout: Layout, file: cli.FileOrDash) -> Plan {
+  text = load_text(file)
+  reading.read_plan(layout, text) catch e { fail bad_line(file, e) }
 }
 
 fn load_text(file: cli.FileOrDash) -> Text {

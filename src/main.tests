@@ -7,6 +7,8 @@ fn with_tool(scene: fn()) {
   scenarios.run(main, autostart: false, files: files.map(x => (x.0, x.1.bytes)), scene)
 }
 
+fn unsafe(stdout: Str) -> CommandResult { CommandResult { exit_code: 1, stdout } }
+
 fn refused(message: Str) -> CommandResult {
   CommandResult { exit_code: 2, stderr: "polarity: {message}\n" }
 }
@@ -21,6 +23,19 @@ test "conflicts lists each reversing path, and the ends that are open" with scen
   })
 }
 
+test "check passes a safe plan, and says what's wrong with any other" with scenarios {
+  with_tool(() => {
+    expect run_command("check balloon -", input: "gap fork.2 fork.3\nsection north bend south")
+      == CommandResult { stdout: "The plan is safe.\nSwitch the polarity of: north bend south\n" }
+    expect run_command("check balloon -", input: "gap fork.2\nsection north bend south")
+      == unsafe("Missing gap: a section ends where south.2 meets fork.3\n")
+    expect run_command("check balloon -", input: "gap fork.2")
+      == unsafe("Never enters and leaves a section: fork | north > bend > south > fork\n")
+    expect run_command("check balloon -", input: "gap fork.1")
+      == unsafe("Short, with no gap on it: fork > north > bend > south > fork\n")
+  })
+}
+
 test "bad input is refused with its place" with scenarios {
   with_tool(() => {
     write_file("typo", "track a\njoin a.1 b.1 A-A\n")
@@ -28,6 +43,9 @@ test "bad input is refused with its place" with scenarios {
     expect run_command("conflicts typo") == refused("typo:2: there's no piece named 'b'")
     expect run_command("conflicts binary") == refused("binary: this isn't UTF-8 text")
     expect run_command("conflicts x") == refused("x: no such file or folder")
+    expect run_command("check oval typo") == refused("typo:1: a line here can't begin with 'track'")
+    expect run_command("check - -")
+      == refused("the layout and the plan can't both be standard input")
     expect run_command("conflicts").exit_code == 2
     expect run_command("--help").stdout.contains("usage")
   })

@@ -1,6 +1,7 @@
-// Reads the text form of a layout, which README.md describes.
+// Reads the text forms of a layout and of a plan, which README.md describes.
 import unicode
 import ./layout { End, Kind, Layout, PieceId, Rail }
+import ./plan { Plan, SectionId }
 
 pub data BadLine { line_number: Int, problem: Problem }
 
@@ -12,6 +13,8 @@ pub type Problem =
   | unknown_piece(Text)
   | no_such_end(Text)
   | end_taken(Text)
+  | not_joined(Text)
+  | in_two_sections(Text)
 
 pub fn Problem.message(self) -> Text {
   match self {
@@ -22,6 +25,8 @@ pub fn Problem.message(self) -> Text {
     :unknown_piece(name) => "there's no piece named '{name}'"
     :no_such_end(end) => "there's no end {end}"
     :end_taken(end) => "{end} is joined twice"
+    :not_joined(end) => "nothing is joined to {end}, so it can't have a gap"
+    :in_two_sections(name) => "{name} is in two sections"
   }
 }
 
@@ -37,6 +42,20 @@ pub fn read_layout(text: Str) -> Layout {
   })
 
   layout
+}
+
+pub fn read_plan(layout: Layout, text: Str) -> Plan {
+  var plan = Plan {}, section_count = 0
+  for_each_statement(text, (keyword, words) => match keyword {
+    "gap" => read_gaps(layout, edit plan, words)
+    "section" => {
+      section_count += 1
+      read_section(layout, edit plan, section_count, words)
+    }
+    else => fail Problem.unknown_word(keyword)
+  })
+
+  plan
 }
 
 // Passes on each line's first word and its other words, and adds the line's number to a Problem.
@@ -84,6 +103,27 @@ table read_rails(word: Str) -> (Rail, Rail)? {
   "B-A" => (:b, :a)
   "B-B" => (:b, :b)
   else  => none
+}
+
+fn read_gaps(layout: Layout, edit plan: Plan, words: [Str]) {
+  if words.is_empty() { fail Problem.expected("gap END...") }
+
+  for word in words {
+    end = read_end(layout, word)
+    if not layout.has_end(end) { fail Problem.no_such_end(word) }
+    plan.gaps.add(layout.joint_at(end) else fail Problem.not_joined(word))
+  }
+}
+
+fn read_section(layout: Layout, edit plan: Plan, section: SectionId, names: [Str]) {
+  if names.is_empty() { fail Problem.expected("section NAME...") }
+
+  for name in names {
+    piece = read_piece(layout, name)
+    if plan.section_of.get_or_insert(piece, section) != section {
+      fail Problem.in_two_sections(name)
+    }
+  }
 }
 
 fn read_end(layout: Layout, word: Str) -> End {

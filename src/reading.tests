@@ -1,4 +1,5 @@
 import ./layout { Joint, Piece }
+import ./samples { wye }
 
 fn layout_error(text: Str) -> Text {
   _ = read_layout(text) catch e { return "{e.line_number}: {e.problem.message()}" }
@@ -44,4 +45,25 @@ test "a damaged layout is read or refused, with no panic" (position: u8, new_byt
   index = Int(position) % bytes.size
   if new_byte is some(byte) { bytes[index] = byte } else { bytes.truncate(index) }
   _ = layout_error(bytes.utf8_lossy())
+}
+
+fn plan_error(text: Str) -> Text {
+  _ = read_plan(wye(), text) catch e { return "{e.line_number}: {e.problem.message()}" }
+  "accepted"
+}
+
+test "a gap is named by either end of its joint, and each section by its pieces" {
+  expect read_plan(wye(), "gap west.2 main.1 main.2 # twice\nsection main\nsection apex tail apex")
+    == Plan { gaps: Set.of([0, 1]), section_of: Map.of_pairs([(3, 1), (2, 2), (7, 2)]) }
+}
+
+test "a mistake in a plan is reported with its line" {
+  expect plan_error("") == "accepted"
+  expect plan_error("track a") == "1: a line here can't begin with 'track'"
+  expect plan_error("gap") == "1: expected gap END..."
+  expect plan_error("section") == "1: expected section NAME..."
+  expect plan_error("gap main.3") == "1: there's no end main.3"
+  expect plan_error("gap west.1") == "1: nothing is joined to west.1, so it can't have a gap"
+  expect plan_error("section yard") == "1: there's no piece named 'yard'"
+  expect plan_error("section main\nsection tail main") == "2: main is in two sections"
 }

@@ -1,18 +1,58 @@
 // Words the library's answers for a person to read.
+import ./checking { Fault }
 import ./conflicts { Conflict }
-import ./layout { Layout }
+import ./layout { JointId, Layout, PieceId }
+import ./plan { Plan }
 import ./reversing { Step }
 
 pub fn conflicts(layout: Layout, found: [Conflict]) -> Text {
+  no_plan = Plan {}
   var text = if found.is_empty() { "No conflicts.\n" } else { "" }
-  for conflict in found { text += "Conflict: {route(layout, conflict.path)}\n" }
+  for conflict in found {
+    text += "Conflict: {route(layout, no_plan, conflict.path)}\n"
+  }
+
   text + open_ends(layout)
 }
 
-// The pieces along a closed path, with the first one again at the end.
-fn route(layout: Layout, path: [Step]) -> Text {
+pub fn verdict(layout: Layout, plan: Plan, faults: [Fault]) -> Text {
+  var text = ""
+  if faults.is_empty() {
+    text += "The plan is safe.\n"
+    for pieces in plan.sections(layout) {
+      text += "Switch the polarity of: {piece_names(layout, pieces)}\n"
+    }
+  }
+
+  for fault in faults { text += "{describe_fault(layout, plan, fault)}\n" }
+  text + open_ends(layout)
+}
+
+fn describe_fault(layout: Layout, plan: Plan, fault: Fault) -> Text {
+  match fault {
+    :missing_gap(joint) => "Missing gap: a section ends where {joint_name(layout, joint)}"
+    :short(path) => "Short, with no gap on it: {route(layout, plan, path)}"
+    :unswitched(path) => "Never enters and leaves a section: {route(layout, plan, path)}"
+  }
+}
+
+fn joint_name(layout: Layout, id: JointId) -> Text {
+  joint = layout.joints[id]
+  "{layout.end_name(joint.first)} meets {layout.end_name(joint.second)}"
+}
+
+fn piece_names(layout: Layout, pieces: [PieceId]) -> Text {
+  pieces.map(piece => layout.pieces[piece].name).join(" ")
+}
+
+// The pieces along a closed path, with the first one again at the end. A bar is a gap.
+fn route(layout: Layout, plan: Plan, path: [Step]) -> Text {
   var text = layout.pieces[path[0].from].name
-  for step in path { text += " > {layout.pieces[step.to].name}" }
+  for step in path {
+    text += if plan.gaps.has(step.joint) { " | " } else { " > " }
+    text += layout.pieces[step.to].name
+  }
+
   text
 }
 
