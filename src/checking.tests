@@ -1,5 +1,5 @@
 import random
-import ./samples { balloon, oval, random_layout, shorts, wye }
+import ./samples { balloon, is_safe_by_model, oval, random_layout, wye }
 
 fn plan_of(gaps: [JointId], section: [PieceId]) -> Plan {
   Plan { gaps: Set.of(gaps), section_of: Map.of(section, piece => (piece, 1)) }
@@ -45,12 +45,7 @@ test "a plan passes just if its sections are cut off, and nothing shorts with a 
       if rng.chance(if inner { 0.2 } else { 0.9 }) { plan.gaps.add(id) }
     }
 
-    var is_cut_off = true
-    for id, inner in is_inner {
-      if not inner and not plan.gaps.has(id) { is_cut_off = false }
-    }
-
-    should_pass = is_cut_off and not shorts(layout, id => is_inner[id])
+    should_pass = is_safe_by_model(layout, plan)
     expect find_faults(layout, plan).is_empty() == should_pass
     if should_pass { passed += 1 }
   }

@@ -13,7 +13,10 @@ pub fn Forest.grow(layout: Layout, is_usable: [Bool]) -> Forest {
   var polarity = List.filled(count, Rail.a), depth = List.filled(count, 0)
   var toward_root: List<Step?> = List.filled(count, none)
   var is_reached = List.filled(count, false), waiting = Deque<PieceId>()
-  for root in 0..count {
+
+  // Turnouts get to be roots first, so that each loop is told from a turnout, if it has one.
+  roots = List.filled_by(count, id => id).sorted_by(id => not layout.pieces[id].kind.has_branches())
+  for root in roots {
     if is_reached[root] { continue }
     is_reached[root] = true
     waiting.push_back(root)
@@ -34,7 +37,7 @@ pub fn Forest.grow(layout: Layout, is_usable: [Bool]) -> Forest {
 }
 
 // The closed path that a joint makes with the tree that has both of its pieces. It begins at the
-// piece where the path forks off toward the root, which is usually the turnout of a loop.
+// piece where the path forks off toward the root.
 pub fn Forest.loop_through(self, layout: Layout, id: JointId) -> List<Step> {
   joint = layout.joints[id]
   across = Step { joint: id, from: joint.first.piece, to: joint.second.piece }

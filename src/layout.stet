@@ -10,6 +10,8 @@ pub table Kind | end_count: Int {
   slip         | 4
 }
 
+pub fn Kind.has_branches(self) -> Bool { @end_count > 2 }
+
 pub type Rail = a | b
 
 // Positions in a Layout's `pieces` and `joints`.

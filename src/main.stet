@@ -8,6 +8,7 @@ import ./layout { Layout }
 import ./plan { Plan }
 import ./reading
 import ./report
+import ./sections { choose_sections }
 
 // Finds where a model railroad's track shorts itself by looping back.
 type Command =
@@ -56,7 +57,9 @@ fn list_conflicts(layout: Layout) -> Answer {
   }
 }
 
-fn check_plan(layout: Layout, plan: Plan) -> Answer {
+fn check_plan(layout: Layout, written: Plan) -> Answer {
+  names_sections = not written.section_of.is_empty()
+  plan = if names_sections { written } else { choose_sections(layout, written.gaps) }
   faults = find_faults(layout, plan)
   Answer {
     text: report.verdict(layout, plan, faults),

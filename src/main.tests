@@ -36,6 +36,16 @@ test "check passes a safe plan, and says what's wrong with any other" with scena
   })
 }
 
+test "check chooses the sections if the plan names none" with scenarios {
+  with_tool(() => {
+    expect run_command("check oval -", input: "") == CommandResult { stdout: "The plan is safe.\n" }
+    expect run_command("check balloon -", input: "gap bend.1 bend.2")
+      == CommandResult { stdout: "The plan is safe.\nSwitch the polarity of: bend\n" }
+    expect run_command("check balloon -", input: "gap bend.1 bend.2 stem.1\nsection stop")
+      == unsafe("Never enters and leaves a section: fork > north | bend | south > fork\n")
+  })
+}
+
 test "bad input is refused with its place" with scenarios {
   with_tool(() => {
     write_file("typo", "track a\njoin a.1 b.1 A-A\n")

@@ -1,6 +1,7 @@
 // Layouts for the tests, and a slow model of the current in their rails.
 import random
 import ./layout { End, JointId, Kind, Layout, PieceId, Rail }
+import ./plan { Plan }
 import ./reading { read_layout }
 
 pub const oval_text: Str = embed "../layouts/oval.txt"
@@ -53,4 +54,29 @@ pub fn shorts(layout: Layout, conducts: fn(JointId) -> Bool) -> Bool {
   }
 
   false
+}
+
+// Whether each section is cut off by gaps, and nothing shorts while trains bridge all other gaps.
+pub fn is_safe_by_model(layout: Layout, plan: Plan) -> Bool {
+  is_inner = layout.joints.map(joint => {
+    plan.section_of.get(joint.first.piece) == plan.section_of.get(joint.second.piece)
+  })
+
+  for id, inner in is_inner {
+    if not inner and not plan.gaps.has(id) { return false }
+  }
+
+  not shorts(layout, id => is_inner[id])
+}
+
+// Whether the plan would be unsafe if any one of its sections were part of the main track.
+pub fn needs_every_section(layout: Layout, plan: Plan) -> Bool {
+  plan.section_of.values().all(dropped => {
+    section_of = plan.section_of.filter((_, section) => section != dropped)
+    not is_safe_by_model(layout, Plan { gaps: plan.gaps, section_of })
+  })
+}
+
+pub fn section_names(layout: Layout, plan: Plan) -> List<Text> {
+  plan.sections(layout).map(pieces => pieces.map(piece => layout.pieces[piece].name).join(" "))
 }

@@ -1,0 +1,75 @@
+import random
+import ./reading { read_layout, read_plan }
+import ./samples {
+  balloon, is_safe_by_model, needs_every_section, oval, random_layout, section_names, wye,
+}
+
+// The sections that are chosen for these gaps, or none if the plan isn't safe.
+fn chosen(layout: Layout, gaps: Str) -> List<Text>? {
+  plan = choose_sections(layout, read_plan(layout, "gap {gaps}").gaps)
+  if find_faults(layout, plan).is_empty() { section_names(layout, plan) } else { none }
+}
+
+test "only the blocks that need a switch become sections" {
+  expect chosen(oval(), "main.1 main.2 back.1") == []
+  expect chosen(balloon(), "fork.1 fork.2 fork.3") == ["north bend south"]
+  expect chosen(wye(), "apex.2 apex.3") == ["apex tail stop"]
+}
+
+test "one gap in a loop isn't enough, though it stops the dead short" {
+  expect chosen(balloon(), "bend.1") is none
+  expect chosen(balloon(), "bend.1 stem.1") is none
+}
+
+test "a siding that gets around a gap spoils the section" {
+  layout = read_layout("""
+    turnout fork in out
+    track lead near far
+    join fork.2 lead.1 A-A
+    join lead.2 in.1   A-A
+    join in.2   near.1 A-A
+    join in.3   far.1  A-A
+    join near.2 out.2  A-B
+    join far.2  out.3  A-B
+    join out.1  fork.3 A-A
+    """)
+  expect chosen(layout, "lead.1 near.2") is none
+  expect chosen(layout, "lead.1 near.2 far.1") == ["in lead near"]
+}
+
+// Tries every way to share out the pieces from `piece` on among the sections.
+fn has_safe_sections(layout: Layout, edit plan: Plan, piece: Int) -> Bool {
+  if piece == layout.pieces.size { return is_safe_by_model(layout, plan) }
+  for section in 0..=piece {
+    plan.section_of[piece] = section
+    if has_safe_sections(layout, edit plan, piece + 1) { return true }
+  }
+
+  false
+}
+
+fn random_gaps(layout: Layout, seed: Int) -> Set<JointId> {
+  var rng = random.new(-seed), gaps = Set<JointId>()
+  for id in 0..layout.joints.size {
+    if rng.chance(0.7) { gaps.add(id) }
+  }
+
+  gaps
+}
+
+test "gaps pass just if some choice of sections makes them safe" {
+  for seed in 0..1000 {
+    layout = random_layout(seed, 5)
+    var trial = Plan { gaps: random_gaps(layout, seed) }
+    plan = choose_sections(layout, trial.gaps)
+    expect is_safe_by_model(layout, plan) == has_safe_sections(layout, edit trial, 0)
+  }
+}
+
+test "every section that's chosen is needed" {
+  for seed in 0..500 {
+    layout = random_layout(seed, 14)
+    plan = choose_sections(layout, random_gaps(layout, seed))
+    if is_safe_by_model(layout, plan) { expect needs_every_section(layout, plan) }
+  }
+}
