@@ -1,5 +1,5 @@
 // Spreads a polarity outward over the track, and remembers the way back from each piece.
-import ./layout { End, JointId, Layout, PieceId, Rail }
+import ./layout { JointId, Layout, PieceId, Rail }
 import ./reversing { Polarity, Step }
 
 // A breadth-first tree for each connected part. The polarity agrees at every joint of a tree.
@@ -64,14 +64,8 @@ fn Forest.climb(self, piece: PieceId) -> Step {
 }
 
 pub fn steps_from(layout: Layout, piece: PieceId) -> List<Step> {
-  var steps = List<Step>()
-  for number in 1..=layout.pieces[piece].kind.end_count {
-    end = End { piece, number }
-    id = layout.joint_at(end) else continue
-    joint = layout.joints[id]
-    other_end = if joint.first == end { joint.second } else { joint.first }
-    steps.push(Step { joint: id, from: piece, to: other_end.piece })
-  }
-
-  steps
+  layout.ends_of(piece).filter_map(end => {
+    joint = try layout.joint_at(end)
+    Step { joint, from: piece, to: layout.joints[joint].end_across(end).piece }
+  })
 }

@@ -35,6 +35,10 @@ pub fn Joint.rail_across(self, rail: Rail) -> Rail {
   if @is_crossed { rail.other() } else { rail }
 }
 
+pub fn Joint.end_across(self, end: End) -> End {
+  if end == @first { @second } else { @first }
+}
+
 pub type Layout {
   pub readonly pieces: List<Piece> = [],
   pub readonly joints: List<Joint> = [],
@@ -93,14 +97,15 @@ pub fn Layout.joint_at(self, end: End) -> JointId? { @joint_by_end.get(end) }
 
 pub fn Layout.end_name(self, end: End) -> Text { "{@pieces[end.piece].name}.{end.number}" }
 
+pub fn Layout.ends_of(self, piece: PieceId) -> List<End> {
+  List.filled_by(@pieces[piece].kind.end_count, index => End { piece, number: index + 1 })
+}
+
 // The ends that nothing is joined to. One that's open by mistake can hide a conflict.
 pub fn Layout.open_ends(self) -> List<End> {
   var ends = List<End>()
-  for id, piece in @pieces {
-    for number in 1..=piece.kind.end_count {
-      end = End { piece: id, number }
-      if @joint_at(end) is none { ends.push(end) }
-    }
+  for piece in 0..@pieces.size {
+    ends += @ends_of(piece).filter(end => @joint_at(end) is none)
   }
 
   ends

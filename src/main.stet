@@ -6,6 +6,7 @@ import ./checking { find_faults }
 import ./conflicts { find_conflicts }
 import ./layout { Layout }
 import ./plan { Plan }
+import ./proposing { propose }
 import ./reading
 import ./report
 import ./sections { choose_sections }
@@ -13,6 +14,7 @@ import ./sections { choose_sections }
 // Finds where a model railroad's track shorts itself by looping back.
 type Command =
   | conflicts(layout: cli.FileOrDash)                    // list the places where the track shorts
+  | propose(layout: cli.FileOrDash)                      // print a plan of sections and gaps
   | check(layout: cli.FileOrDash, plan: cli.FileOrDash)  // check the gaps that you've planned
 
 Command is cli.Cli
@@ -23,11 +25,11 @@ const exit_bad_input: u8 = 2
 const exit_lost_output: u8 = 3
 
 data Answer { text: Text, exit_code: u8 }
-data BadInput { message: Text }
+data Refusal { message: Text, exit_code: u8 = exit_bad_input }
 
 fn main() -> u8 {
   command = cli.read<Command>("polarity") catch e { return cli.report(e) }
-  answer = run(command) catch e { return report_error(exit_bad_input, e.message) }
+  answer = run(command) catch e { return report_error(e.exit_code, e.message) }
   io.with_stdout(add => add(answer.text)) catch e {
     return report_error(exit_lost_output, "the output is incomplete: {e}")
   }
@@ -38,9 +40,10 @@ fn main() -> u8 {
 fn run(command: Command) -> Answer {
   match command {
     :conflicts(file) => list_conflicts(load_layout(file))
+    :propose(file) => propose_plan(load_layout(file))
     :check(layout_file, plan_file) => {
       if layout_file.file() is none and plan_file.file() is none {
-        fail BadInput { message: "the layout and the plan can't both be standard input" }
+        fail Refusal { message: "the layout and the plan can't both be standard input" }
       }
 
       layout = load_layout(layout_file)
@@ -55,6 +58,14 @@ fn list_conflicts(layout: Layout) -> Answer {
     text: report.conflicts(layout, found),
     exit_code: if found.is_empty() { exit_ok } else { exit_shorts },
   }
+}
+
+fn propose_plan(layout: Layout) -> Answer {
+  plan = propose(layout) catch e {
+    fail Refusal { message: report.incurable(layout, e), exit_code: exit_shorts }
+  }
+
+  Answer { text: report.proposal(layout, plan), exit_code: exit_ok }
 }
 
 fn check_plan(layout: Layout, written: Plan) -> Answer {
@@ -79,14 +90,14 @@ fn load_plan(layout: Layout, file: cli.FileOrDash) -> Plan {
 
 fn load_text(file: cli.FileOrDash) -> Text {
   bytes = io.reader_or_stdin(file.path()).read_all() catch e {
-    fail BadInput { message: "{e.unquoted()}" }
+    fail Refusal { message: "{e.unquoted()}" }
   }
 
-  bytes.into_text() else fail BadInput { message: "{file.text()}: this isn't UTF-8 text" }
+  bytes.into_text() else fail Refusal { message: "{file.text()}: this isn't UTF-8 text" }
 }
 
-fn bad_line(file: cli.FileOrDash, error: reading.BadLine) -> BadInput {
-  BadInput { message: "{file.text()}:{error.line_number}: {error.problem.message()}" }
+fn bad_line(file: cli.FileOrDash, error: reading.BadLine) -> Refusal {
+  Refusal { message: "{file.text()}:{error.line_number}: {error.problem.message()}" }
 }
 
 // Prints the message on standard error, with any control characters escaped, and returns the code.

@@ -23,6 +23,30 @@ test "conflicts lists each reversing path, and the ends that are open" with scen
   })
 }
 
+test "propose prints a plan that check passes" with scenarios {
+  with_tool(() => {
+    expect run_command("propose oval") == CommandResult { stdout: "# No conflicts, so no gaps.\n" }
+    expect run_command("propose balloon") == CommandResult {
+      stdout: "section bend\ngap bend.1  # where it meets north.2\n"
+        + "gap bend.2  # where it meets south.1\n",
+    }
+
+    for layout in ["oval", "balloon", "wye"] {
+      plan = run_command("propose {layout}").stdout
+      expect run_command("check {layout} -", input: plan).exit_code == 0
+    }
+  })
+}
+
+test "propose says what to do about a piece that shorts itself" with scenarios {
+  with_tool(() => {
+    result = run_command("propose -", input: "turnout t\njoin t.2 t.3 A-B")
+    expect result.exit_code == 1 and result.stdout == ""
+    expect result.stderr
+      == "polarity: no gaps can cure the short where t.2 meets t.3: add a piece of track there\n"
+  })
+}
+
 test "check passes a safe plan, and says what's wrong with any other" with scenarios {
   with_tool(() => {
     expect run_command("check balloon -", input: "gap fork.2 fork.3\nsection north bend south")

@@ -3,6 +3,7 @@ import ./checking { Fault }
 import ./conflicts { Conflict }
 import ./layout { JointId, Layout, PieceId }
 import ./plan { Plan }
+import ./proposing { Incurable }
 import ./reversing { Step }
 
 pub fn conflicts(layout: Layout, found: [Conflict]) -> Text {
@@ -13,6 +14,36 @@ pub fn conflicts(layout: Layout, found: [Conflict]) -> Text {
   }
 
   text + open_ends(layout)
+}
+
+// This is the text form of a plan, so all of its remarks are comments.
+pub fn proposal(layout: Layout, plan: Plan) -> Text {
+  var paragraphs = List<Text>()
+  for pieces in plan.sections(layout) {
+    lines = pieces.map(piece => gap_lines(layout, plan, piece))
+    paragraphs.push("section {piece_names(layout, pieces)}\n{lines.join("")}")
+  }
+
+  if paragraphs.is_empty() { paragraphs.push("# No conflicts, so no gaps.\n") }
+  remark = open_ends(layout)
+  if not remark.is_empty() { paragraphs.push("# {remark}") }
+  paragraphs.join("\n")
+}
+
+fn gap_lines(layout: Layout, plan: Plan, piece: PieceId) -> Text {
+  var text = ""
+  for end in layout.ends_of(piece) {
+    if layout.joint_at(end) is some(id) and plan.gaps.has(id) {
+      neighbor = layout.joints[id].end_across(end)
+      text += "gap {layout.end_name(end)}  # where it meets {layout.end_name(neighbor)}\n"
+    }
+  }
+
+  text
+}
+
+pub fn incurable(layout: Layout, error: Incurable) -> Text {
+  "no gaps can cure the short where {joint_name(layout, error.joint)}: add a piece of track there"
 }
 
 pub fn verdict(layout: Layout, plan: Plan, faults: [Fault]) -> Text {
