@@ -1,4 +1,5 @@
 // Finds where the track shorts itself.
+import ./clashes { choose_closed_joints }
 import ./forest { Forest }
 import ./layout { JointId, Layout }
 import ./reversing { Polarity, Step, agrees, agrees_at, confirm_reversing, is_reversing }
@@ -47,7 +48,7 @@ pub fn survey(layout: Layout, is_live: [Bool]) -> Survey {
     }
   }
 
-  trees = Forest.grow(layout, is_live)
+  trees = Forest.grow(layout, choose_closed_joints(layout, is_live))
   var conflicts = List<Conflict>()
   for id, joint in layout.joints {
     invariant every conflict in conflicts { is_live_and_reversing(layout, is_live, conflict.path) }

@@ -27,8 +27,8 @@ test "propose prints a plan that check passes" with scenarios {
   with_tool(() => {
     expect run_command("propose oval") == CommandResult { stdout: "# No conflicts, so no gaps.\n" }
     expect run_command("propose balloon") == CommandResult {
-      stdout: "section bend\ngap bend.1  # where it meets north.2\n"
-        + "gap bend.2  # where it meets south.1\n",
+      stdout: "section north bend south\ngap north.1  # where it meets fork.2\n"
+        + "gap south.2  # where it meets fork.3\n",
     }
 
     for layout in ["oval", "balloon", "wye"] {

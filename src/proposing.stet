@@ -4,6 +4,7 @@ import ./conflicts { find_conflicts }
 import ./layout { Joint, JointId, Layout }
 import ./plan { Plan, can_be_wired, is_safe }
 import ./reversing { Step, is_reversing }
+import ./runs { Runs }
 import ./sections { drop_needless_sections }
 
 // This joint joins a piece to itself with its rails crossed. A section needs two gaps, and that
@@ -38,12 +39,18 @@ fn is_incurable(joint: Joint) -> Bool {
   joint.is_crossed and joint.first.piece == joint.second.piece
 }
 
-// Puts the border of a section at each of the joints where the polarity clashes.
+// Puts the border of a section at each of the joints where the polarity clashes. The section
+// is the run that ends there, or one of the joint's pieces if no run does.
 fn isolate(layout: Layout, clashes: [JointId]) -> Plan {
+  runs = Runs.of(layout)
   var plan = Plan {}
   for id in clashes {
     joint = layout.joints[id]
-    if not plan.is_border(joint) { plan.section_of[joint.first.piece] = id }
+    if plan.is_border(joint) { continue }
+
+    run = runs.ending_at(layout, joint)
+    if run.is_empty() { plan.section_of[joint.first.piece] = id }
+    for piece in run { plan.section_of[piece] = id }
   }
 
   drop_needless_sections(layout, edit plan)

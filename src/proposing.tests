@@ -1,9 +1,38 @@
 import ./reading { read_layout }
-import ./samples { is_safe_by_model, needs_every_section, oval, random_layout, shorts }
+import ./samples {
+  balloon, dogbone, is_safe_by_model, needs_every_section, oval, random_layout, section_names,
+  shorts, wye,
+}
+
+fn proposed(layout: Layout) -> List<Text> { section_names(layout, propose(layout)) }
 
 test "a layout without conflicts gets no gaps" {
   expect propose(oval()) == Plan {}
   expect propose(Layout.new()) == Plan {}
+}
+
+test "a section is the longest run of plain track on the reversing path" {
+  expect proposed(balloon()) == ["north bend south"]
+  expect proposed(wye()) == ["east-leg1 east-leg2"]
+}
+
+test "a dogbone's two ends are isolated, since its crossover has no track to spare" {
+  expect proposed(dogbone()) == ["west1 west2 west3", "east1 east2 east3"]
+}
+
+test "a wye of turnouts alone has one of them isolated, with a gap on each branch" {
+  layout = read_layout("""
+    turnout a b c
+    track tail-a tail-b tail-c
+    join a.2 b.3 A-B
+    join b.2 c.3 A-B
+    join c.2 a.3 A-B
+    join a.1 tail-a.1 A-A
+    join b.1 tail-b.1 A-A
+    join c.1 tail-c.1 A-A
+    """)
+  expect proposed(layout) == ["c"]
+  expect propose(layout).gaps == Set.of([1, 2, 5])
 }
 
 test "a piece that shorts itself can't be cured" {

@@ -14,6 +14,12 @@ pub fn Wiring.connect(edit self, joint: Joint) {
   }
 }
 
+// Whether closing this joint would cause a short.
+pub fn Wiring.clashes_at(edit self, joint: Joint) -> Bool {
+  rail_a = @rails.find(rail_number(joint.first.piece, :a))
+  rail_a == @rails.find(rail_number(joint.second.piece, joint.rail_across(:b)))
+}
+
 // Whether closing all of these joints would cause a short. They have to lead out of one connected
 // block of track.
 pub fn Wiring.would_short(edit self, layout: Layout, exits: [Step]) -> Bool {

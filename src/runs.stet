@@ -1,0 +1,32 @@
+// A run is a whole stretch of plain track, as from one turnout to the next. A run makes the best
+// section: it takes just two gaps, and has room for as long a train as can be.
+import graph { UnionFind }
+import ./layout { Joint, Layout, PieceId }
+
+pub type Runs { run_of: List<Size>, members: List<List<PieceId>> }
+
+pub fn Runs.of(layout: Layout) -> Runs {
+  var runs = UnionFind.new()
+  for joint in layout.joints {
+    if is_plain(layout, joint.first.piece) and is_plain(layout, joint.second.piece) {
+      _ = runs.union(joint.first.piece, joint.second.piece)
+    }
+  }
+
+  run_of = runs.labels(layout.pieces.size)
+  var members = List.filled(run_of.size, List<PieceId>())
+  for piece, run in run_of { members[run].push(piece) }
+  Runs { run_of, members }
+}
+
+// The pieces of the run that ends at this joint. It's empty if none does.
+pub fn Runs.ending_at(self, layout: Layout, joint: Joint) -> [PieceId] {
+  (first, second) = (joint.first.piece, joint.second.piece)
+  match (is_plain(layout, first), is_plain(layout, second)) {
+    (true, false) => @members[@run_of[first]]
+    (false, true) => @members[@run_of[second]]
+    else => []
+  }
+}
+
+fn is_plain(layout: Layout, piece: PieceId) -> Bool { layout.pieces[piece].kind == :track }
