@@ -1,6 +1,7 @@
 // Chooses the joints where the polarity is left to clash. Each becomes a conflict, and then the end
-// of a section, so they're best at the ends of long runs. Safety doesn't depend on this choice.
-import ./layout { Layout }
+// of a section, so they're best few, and at the ends of long runs. Safety doesn't depend on this.
+import ./forest { Forest }
+import ./layout { JointId, Layout }
 import ./runs { Runs }
 import ./wiring { Wiring }
 
@@ -8,13 +9,15 @@ import ./wiring { Wiring }
 pub fn choose_closed_joints(layout: Layout, is_live: [Bool]) -> List<Bool> {
   runs = Runs.of(layout)
   run_lengths = layout.joints.map(joint => runs.ending_at(layout, joint).size)
-  close_short_runs_first(layout, is_live, run_lengths)
+  var is_closed = close_short_runs_first(layout, is_live, run_lengths)
+  while move_clashes(layout, is_live, run_lengths, edit is_closed) {}
+  is_closed
 }
 
 // A reversing path clashes at the last of its joints to be closed, which ends its longest run.
 fn close_short_runs_first(layout: Layout, is_live: [Bool], run_lengths: [Int]) -> List<Bool> {
   var is_closed = List.filled(layout.joints.size, false), wiring = Wiring.new()
-  for id in List.filled_by(layout.joints.size, id => id).sorted_by(id => run_lengths[id]) {
+  for id in layout.joint_ids().sorted_by(id => run_lengths[id]) {
     if is_live[id] and not wiring.clashes_at(layout.joints[id]) {
       wiring.connect(layout.joints[id])
       is_closed[id] = true
@@ -22,4 +25,57 @@ fn close_short_runs_first(layout: Layout, is_live: [Bool], run_lengths: [Int]) -
   }
 
   is_closed
+}
+
+// A closed joint is a bottleneck if it's the only way between its two sides. Swapping the polarity
+// of one side moves every clash between them onto that joint. So a loop with ten sidings can have
+// one conflict in place of ten.
+//
+// Each clash votes for the best bottleneck on its path, and one is used if all of the clashes that
+// pass over it agree. That keeps one round's moves apart. Returns whether anything moved, which
+// leaves fewer clashes, or else as many on longer runs.
+fn move_clashes(
+  layout: Layout,
+  is_live: [Bool],
+  run_lengths: [Int],
+  edit is_closed: List<Bool>,
+) -> Bool {
+  clashes = layout.joint_ids().filter(id => is_live[id] and not is_closed[id])
+  if clashes.is_empty() { return false }
+
+  trees = Forest.grow(layout, is_closed)
+  is_bottleneck = find_bottlenecks(layout, trees, is_closed)
+  var clashes_over = List.filled(layout.joints.size, 0)
+  for clash in clashes {
+    for step in trees.loop_through(layout, clash) { clashes_over[step.joint] += 1 }
+  }
+
+  var voters = Map<JointId, List<JointId>>()
+  for clash in clashes {
+    candidates = trees.loop_through(layout, clash)
+      .map(step => step.joint)
+      .filter(id => is_bottleneck[id] and run_lengths[id] > 0)
+    best = candidates.max_by(id => (clashes_over[id], run_lengths[id], id)) else continue
+    if (clashes_over[best], run_lengths[best]) > (1, run_lengths[clash]) {
+      voters.get_or_insert(best, []).push(clash)
+    }
+  }
+
+  voters.retain((bottleneck, moved) => moved.size == clashes_over[bottleneck])
+  for bottleneck, moved in voters {
+    is_closed[bottleneck] = false
+    for clash in moved { is_closed[clash] = true }
+  }
+
+  not voters.is_empty()
+}
+
+fn find_bottlenecks(layout: Layout, trees: Forest, is_closed: [Bool]) -> List<Bool> {
+  var is_bottleneck = copy is_closed
+  for id in layout.joint_ids() {
+    if not is_closed[id] or trees.has_joint(layout, id) { continue }
+    for step in trees.loop_through(layout, id) { is_bottleneck[step.joint] = false }
+  }
+
+  is_bottleneck
 }

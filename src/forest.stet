@@ -36,6 +36,11 @@ pub fn Forest.grow(layout: Layout, is_usable: [Bool]) -> Forest {
   Forest { polarity, toward_root, depth }
 }
 
+pub fn Forest.has_joint(self, layout: Layout, id: JointId) -> Bool {
+  joint = layout.joints[id]
+  @toward_root[joint.first.piece]?.joint == id or @toward_root[joint.second.piece]?.joint == id
+}
+
 // The closed path that a joint makes with the tree that has both of its pieces. It begins at the
 // piece where the path forks off toward the root.
 pub fn Forest.loop_through(self, layout: Layout, id: JointId) -> List<Step> {

@@ -87,6 +87,8 @@ fn Layout.check_free(self, end: End) {
   if @joint_by_end.has(end) { fail JoinError.end_taken(end) }
 }
 
+pub fn Layout.joint_ids(self) -> List<JointId> { List.filled_by(@joints.size, id => id) }
+
 pub fn Layout.has_end(self, end: End) -> Bool {
   end.piece < @pieces.size and 1 <= end.number <= @pieces[end.piece].kind.end_count
 }

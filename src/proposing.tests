@@ -1,7 +1,7 @@
 import ./reading { read_layout }
 import ./samples {
   balloon, dogbone, is_safe_by_model, needs_every_section, oval, random_layout, section_names,
-  shorts, wye,
+  shorts, staging, wye,
 }
 
 fn proposed(layout: Layout) -> List<Text> { section_names(layout, propose(layout)) }
@@ -14,6 +14,47 @@ test "a layout without conflicts gets no gaps" {
 test "a section is the longest run of plain track on the reversing path" {
   expect proposed(balloon()) == ["north bend south"]
   expect proposed(wye()) == ["east-leg1 east-leg2"]
+}
+
+test "two tracks side by side in a loop share one section" {
+  expect proposed(staging()) == ["lead1 lead2"]
+}
+
+// The number of pieces in the longest run of plain track that would be enough by itself.
+fn longest_sufficient_run(layout: Layout) -> Int? {
+  var lengths = List<Int>()
+  for start in 0..layout.pieces.size {
+    if layout.pieces[start].kind != :track { continue }
+    var run = Set<Int>()
+    run.add(start)
+    for _ in layout.joints {
+      for joint in layout.joints {
+        sides = [joint.first.piece, joint.second.piece]
+        is_plain = sides.all(piece => layout.pieces[piece].kind == :track)
+        if is_plain and sides.any(piece => run.has(piece)) {
+          for piece in sides { run.add(piece) }
+        }
+      }
+    }
+
+    is_inner = layout.joints.map(joint => run.has(joint.first.piece) == run.has(joint.second.piece))
+    if not shorts(layout, id => is_inner[id]) { lengths.push(run.size) }
+  }
+
+  lengths.max()
+}
+
+test "if one run would cure the whole layout, the longest such run is the only section" {
+  var tried = 0
+  for seed in 0..1500 {
+    layout = random_layout(seed, 14)
+    if not shorts(layout, _ => true) { continue }
+    length = longest_sufficient_run(layout) else continue
+    expect propose(layout).sections(layout).map(pieces => pieces.size) == [length]
+    tried += 1
+  }
+
+  expect tried > 200
 }
 
 test "a dogbone's two ends are isolated, since its crossover has no track to spare" {

@@ -8,11 +8,13 @@ pub const oval_text: Str = embed "../layouts/oval.txt"
 pub const balloon_text: Str = embed "../layouts/balloon.txt"
 pub const wye_text: Str = embed "../layouts/wye.txt"
 const dogbone_text: Str = embed "../layouts/dogbone.txt"
+const staging_text: Str = embed "../layouts/staging.txt"
 
 pub fn oval() -> Layout { read_layout(oval_text) }
 pub fn balloon() -> Layout { read_layout(balloon_text) }
 pub fn wye() -> Layout { read_layout(wye_text) }
 pub fn dogbone() -> Layout { read_layout(dogbone_text) }
+pub fn staging() -> Layout { read_layout(staging_text) }
 
 // Up to `max_pieces` pieces, mostly track and turnouts, with nearly all of their ends paired off
 // at random. It may be empty or in several parts, and a piece may be joined to itself.
