@@ -9,21 +9,29 @@ import ./wiring { Wiring }
 pub fn choose_closed_joints(layout: Layout, is_live: [Bool]) -> List<Bool> {
   runs = Runs.of(layout)
   run_lengths = layout.joints.map(joint => runs.ending_at(layout, joint).size)
-  var is_closed = close_short_runs_first(layout, is_live, run_lengths)
-  while move_clashes(layout, is_live, run_lengths, edit is_closed) {}
-  is_closed
+  live = layout.joint_ids().filter(id => is_live[id])
+  others = live.filter(id => run_lengths[id] == 0)
+  run_ends = live.filter(id => run_lengths[id] > 0).sorted_by(id => run_lengths[id])
+
+  // A reversing path clashes at the last of its joints to be closed, so short runs go first. But
+  // that can close a dogbone's oval before any of its crossovers, and leave a clash on every one,
+  // which no single move improves. So the opposite order gets a try too.
+  first_try = close_in_order(layout, others + run_ends, run_lengths)
+  second_try = close_in_order(layout, others + run_ends.reversed(), run_lengths)
+  closes_more = second_try.count(closed => closed) > first_try.count(closed => closed)
+  if closes_more { second_try } else { first_try }
 }
 
-// A reversing path clashes at the last of its joints to be closed, which ends its longest run.
-fn close_short_runs_first(layout: Layout, is_live: [Bool], run_lengths: [Int]) -> List<Bool> {
+// Closes each of the live joints in turn unless it would short, and then improves on that.
+fn close_in_order(layout: Layout, live: [JointId], run_lengths: [Int]) -> List<Bool> {
   var is_closed = List.filled(layout.joints.size, false), wiring = Wiring.new()
-  for id in layout.joint_ids().sorted_by(id => run_lengths[id]) {
-    if is_live[id] and not wiring.clashes_at(layout.joints[id]) {
-      wiring.connect(layout.joints[id])
-      is_closed[id] = true
-    }
+  for id in live {
+    if wiring.clashes_at(layout.joints[id]) { continue }
+    wiring.connect(layout.joints[id])
+    is_closed[id] = true
   }
 
+  while move_clashes(layout, live, run_lengths, edit is_closed) {}
   is_closed
 }
 
@@ -36,11 +44,11 @@ fn close_short_runs_first(layout: Layout, is_live: [Bool], run_lengths: [Int]) -
 // leaves fewer clashes, or else as many on longer runs.
 fn move_clashes(
   layout: Layout,
-  is_live: [Bool],
+  live: [JointId],
   run_lengths: [Int],
   edit is_closed: List<Bool>,
 ) -> Bool {
-  clashes = layout.joint_ids().filter(id => is_live[id] and not is_closed[id])
+  clashes = live.filter(id => not is_closed[id])
   if clashes.is_empty() { return false }
 
   trees = Forest.grow(layout, is_closed)

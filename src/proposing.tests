@@ -1,3 +1,5 @@
+import random
+import ./layout { End }
 import ./reading { read_layout }
 import ./samples {
   balloon, dogbone, is_safe_by_model, needs_every_section, oval, random_layout, section_names,
@@ -59,6 +61,37 @@ test "if one run would cure the whole layout, the longest such run is the only s
 
 test "a dogbone's two ends are isolated, since its crossover has no track to spare" {
   expect proposed(dogbone()) == ["west1 west2 west3", "east1 east2 east3"]
+}
+
+// Joins two ends by a run of plain track. Only its last joint may be crossed.
+fn add_run(edit layout: Layout, from: End, to: End, length: Int, is_crossed: Bool) {
+  var end = from
+  for _ in 0..length {
+    piece = layout.add_piece("p{layout.pieces.size}", :track)
+    layout.join(end, :a, End { piece, number: 1 }, :a)
+    end = End { piece, number: 2 }
+  }
+
+  layout.join(end, :a, to, if is_crossed { :b } else { :a })
+}
+
+test "a dogbone takes two sections, however many crossovers it has, and however long they are" {
+  for seed in 0..300 {
+    var rng = random.new(seed), layout = Layout.new()
+    count = 2 + rng.below(5)
+    for number in 0..2 * count { layout.add_piece("t{number}", :turnout) }
+    for piece in 0..2 * count {
+      next = End { piece: (piece + 1) % (2 * count), number: 1 }
+      add_run(edit layout, End { piece, number: 2 }, next, 1 + rng.below(1 + seed % 3), false)
+    }
+
+    for piece in 0..count {
+      opposite = End { piece: 2 * count - 1 - piece, number: 3 }
+      add_run(edit layout, End { piece, number: 3 }, opposite, rng.below(5), true)
+    }
+
+    expect propose(layout).sections(layout).size == 2
+  }
 }
 
 test "a wye of turnouts alone has one of them isolated, with a gap on each branch" {
