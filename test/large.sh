@@ -1,0 +1,59 @@
+#!/bin/sh
+# Runs each command on layouts of about 20,000 pieces, which is far more than any basement holds.
+set -eu
+
+# A main line with a branch to a balloon loop at each turnout.
+awk 'BEGIN {
+  for (i = 0; i < 7000; i++) {
+    print "turnout main" i, "fork" i
+    print "track loop" i
+    print "join main" i ".3 fork" i ".1 A-A"
+    print "join fork" i ".2 loop" i ".1 A-A"
+    print "join loop" i ".2 fork" i ".3 A-B"
+    if (i > 0) print "join main" i - 1 ".2 main" i ".1 A-A"
+  }
+}' > balloons
+
+# A dogbone with thousands of crossovers. Each is the longest run on a very long reversing path,
+# which makes this the slow case. Isolating the two ends cures them all.
+awk 'BEGIN {
+  for (i = 0; i < 3500; i++) {
+    print "turnout up" i, "down" i
+    print "track north" i, "south" i, "cross" i, "over" i
+    print "join up" i ".3 cross" i ".1 A-A"
+    print "join cross" i ".2 over" i ".1 A-A"
+    print "join over" i ".2 down" i ".3 A-B"
+    print "join up" i ".2 north" i ".1 A-A"
+    print "join down" i ".2 south" i ".1 A-A"
+    if (i > 0) print "join north" i - 1 ".2 up" i ".1 A-A"
+    if (i > 0) print "join south" i - 1 ".2 down" i ".1 A-A"
+  }
+  print "track west"
+  print "join west.1 up0.1 A-A"
+  print "join west.2 down0.1 A-A"
+  print "join north" i - 1 ".2 south" i - 1 ".2 A-A"
+}' > dogbone
+
+expect_count() {
+  count=$(grep -c "$2" "$1" || true)
+  [ "$count" = "$3" ] || { echo "expected $3 lines with '$2' in $1, but got $count"; exit 1; }
+}
+
+try_layout() {
+  code=0
+  "$PROGRAM" conflicts "$1" > "$1.conflicts" || code=$?
+  [ "$code" = 1 ]
+  expect_count "$1.conflicts" '^Conflict' "$2"
+
+  "$PROGRAM" propose "$1" > "$1.plan"
+  expect_count "$1.plan" '^section' "$2"
+  expect_count "$1.plan" '^gap' $((2 * $2))
+  "$PROGRAM" check "$1" "$1.plan" > "$1.verdict"
+  expect_count "$1.verdict" '^Switch' "$2"
+
+  grep '^gap' "$1.plan" | "$PROGRAM" check "$1" - > "$1.chosen"
+  diff "$1.verdict" "$1.chosen"
+}
+
+try_layout balloons 7000
+try_layout dogbone 2
