@@ -15,5 +15,20 @@
    sections' switches are set.
 3. A layout without conflicts gets no gaps.
 4. Every conflict that I'm shown is real, and I'm never told that there's none when there is one.
-5. My own plan passes if it keeps rules 1 and 2, and only then.
+5. My own plan passes if it keeps rules 1 and 2 with every section cut off all around, and only then.
 6. I get a proposal whenever gaps at the joints can cure my layout.
+
+## Other rules
+- One conflict can stand for many reversing paths, as when a loop has a siding in it.
+- A proposed section is a whole run of plain track, and its length is counted in pieces. Fewer
+  sections are preferred to longer ones. A turnout is isolated, by itself, only where a reversing
+  path has no plain track. In a ring of plain track alone, one piece is.
+- Gaps go only at joints. So a piece that's joined to itself with its rails crossed can't be cured,
+  and `propose` asks for a piece of track there.
+- A gap with the main track on both sides, or the same section, cures nothing, since a train bridges
+  it. It's allowed, as for block detection.
+- If a plan names any section, it's taken to name them all.
+- When `check` chooses the sections, the blocks with the most turnouts, and then the most pieces,
+  stay on the main track if they can.
+- An end may be left open. Every answer lists those ends, since a forgotten joint can hide a conflict.
+- A name has letters, digits, `_` and `-`, and its case matters. A layout's lines may be in any order.
