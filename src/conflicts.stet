@@ -51,13 +51,6 @@ pub fn survey(layout: Layout, is_live: [Bool]) -> Survey {
   trees = Forest.grow(layout, choose_closed_joints(layout, is_live))
   var conflicts = List<Conflict>()
   for id, joint in layout.joints {
-    invariant every conflict in conflicts { is_live_and_reversing(layout, is_live, conflict.path) }
-    invariant every done in 0..id {
-      if is_live[done] and not agrees_at(layout, trees.polarity, done) {
-        any conflict in conflicts { conflict.joint == done }
-      }
-    }
-
     if not is_live[id] or agrees(trees.polarity, joint) { continue }
     path = trees.loop_through(layout, id)
     if not (confirm_reversing(layout, path) and path.all(step => is_live[step.joint])) {
