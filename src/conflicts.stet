@@ -14,6 +14,7 @@ pub data Survey { polarity: Polarity, conflicts: List<Conflict> }
 pub fn find_conflicts(layout: Layout) -> List<Conflict> {
   // Every conflict is real.
   claim every conflict in result { is_reversing(layout, conflict.path) }
+  claim every conflict in result { has_its_joint(conflict) }
 
   // No reversing path is overlooked: each shares a joint with a conflict.
   claim every path: List<Step> {
@@ -42,6 +43,7 @@ pub fn survey(layout: Layout, is_live: [Bool]) -> Survey {
 
   claim result.polarity.size == layout.pieces.size
   claim every conflict in result.conflicts { is_live_and_reversing(layout, is_live, conflict.path) }
+  claim every conflict in result.conflicts { has_its_joint(conflict) }
   claim every id in 0..layout.joints.size {
     if is_live[id] and not agrees_at(layout, result.polarity, id) {
       any conflict in result.conflicts { conflict.joint == id }
@@ -61,6 +63,10 @@ pub fn survey(layout: Layout, is_live: [Bool]) -> Survey {
   }
 
   Survey { polarity: trees.polarity, conflicts }
+}
+
+pub spec fn has_its_joint(conflict: Conflict) -> Bool {
+  any step in conflict.path { step.joint == conflict.joint }
 }
 
 pub spec fn is_live_and_reversing(layout: Layout, is_live: [Bool], path: [Step]) -> Bool {

@@ -44,6 +44,8 @@ pub fn Forest.has_joint(self, layout: Layout, id: JointId) -> Bool {
 // The closed path that a joint makes with the tree that has both of its pieces. It begins at the
 // piece where the path forks off toward the root.
 pub fn Forest.loop_through(self, layout: Layout, id: JointId) -> List<Step> {
+  claim any step in result { step.joint == id }
+
   joint = layout.joints[id]
   across = Step { joint: id, from: joint.first.piece, to: joint.second.piece }
   var way_out = List<Step>(), way_back = List<Step>()
