@@ -2,8 +2,19 @@
 import server/scenarios { CommandResult, run_command, start_command, write_file }
 import ./samples { balloon_text, oval_text, wye_text }
 
+// Two balloon loops, each with a fork whose first end is open.
+const twins_text: Str = """
+  turnout east west
+  track sunrise sunset
+  join east.2 sunrise.1 A-A
+  join sunrise.2 east.3 A-B
+  join west.2 sunset.1 A-A
+  join sunset.2 west.3 A-B
+  """
+const twins_open_ends: Str = "Nothing is joined to east.1, west.1.\n"
+
 fn with_tool(scene: fn()) {
-  files = [("oval", oval_text), ("balloon", balloon_text), ("wye", wye_text)]
+  files = [("oval", oval_text), ("balloon", balloon_text), ("wye", wye_text), ("twins", twins_text)]
   scenarios.run(main, autostart: false, files: files.map(x => (x.0, x.1.bytes)), scene)
 }
 
@@ -67,6 +78,54 @@ test "check chooses the sections if the plan names none" with scenarios {
       == CommandResult { stdout: "The plan is safe.\nSwitch the polarity of: bend\n" }
     expect run_command("check balloon -", input: "gap bend.1 bend.2 stem.1\nsection stop")
       == unsafe("Never enters and leaves a section: fork > north | bend | south > fork\n")
+  })
+}
+
+test "every answer has all of its conflicts, sections or faults, and the open ends" with scenarios {
+  with_tool(() => {
+    expect run_command("conflicts twins") == unsafe(
+      "Conflict: east > sunrise > east\nConflict: west > sunset > west\n{twins_open_ends}"
+    )
+    expect run_command("propose twins") == CommandResult {
+      stdout: """
+        section sunrise
+        gap sunrise.1  # where it meets east.2
+        gap sunrise.2  # where it meets east.3
+
+        section sunset
+        gap sunset.1  # where it meets west.2
+        gap sunset.2  # where it meets west.3
+
+        # {twins_open_ends}
+        """,
+    }
+
+    expect run_command("propose -", input: "buffer b")
+      == CommandResult { stdout: "# No conflicts, so no gaps.\n\n# Nothing is joined to b.1.\n" }
+    expect run_command("check twins -", input: "gap east.2 east.3 west.2 west.3") == CommandResult {
+      stdout: """
+        The plan is safe.
+        Switch the polarity of: sunrise
+        Switch the polarity of: sunset
+        {twins_open_ends}
+        """,
+    }
+
+    expect run_command("check twins -", input: "section sunrise") == unsafe("""
+      Missing gap: a section ends where east.2 meets sunrise.1
+      Missing gap: a section ends where sunrise.2 meets east.3
+      Short, with no gap on it: west > sunset > west
+      {twins_open_ends}
+      """)
+  })
+}
+
+test "check doesn't blame a loop that's properly gapped for one that isn't" with scenarios {
+  with_tool(() => {
+    expect run_command("check twins -", input: "gap east.2 east.3")
+      == unsafe("Short, with no gap on it: west > sunset > west\n{twins_open_ends}")
+    expect run_command("check twins -", input: "gap east.2 west.2 west.3")
+      == unsafe("Never enters and leaves a section: east | sunrise > east\n{twins_open_ends}")
   })
 }
 

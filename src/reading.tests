@@ -1,5 +1,5 @@
 import ./layout { Joint, Piece }
-import ./samples { wye }
+import ./samples { random_layout, wye }
 
 fn layout_error(text: Str) -> Text {
   _ = read_layout(text) catch e { return "{e.line_number}: {e.problem.message()}" }
@@ -21,6 +21,28 @@ test "reads pieces and joints in any order, among comments and blank lines" {
 test "a joint is crossed if its two rails have different letters" {
   (rails, is_crossed) = each(("A-A", false), ("B-B", false), ("A-B", true), ("B-A", true))
   expect read_layout("track a b\njoin a.1 b.1 {rails}").joints[0].is_crossed == is_crossed
+}
+
+test "each kind of piece has the ends that README.md gives it, and no others" {
+  (kind, count) = each(("buffer", 1), ("track", 2), ("turnout", 3), ("three_way", 4), ("slip", 4))
+  expect read_layout("{kind} p").open_ends().size == count
+
+  number = each(0..=5)
+  expect layout_error("{kind} p\nbuffer b\njoin b.1 p.{number} A-A")
+    == if 1 <= number <= count { "accepted" } else { "3: there's no end p.{number}" }
+}
+
+test "a layout that's written out reads back the same" {
+  for seed in 0..300 {
+    layout = random_layout(seed, 16)
+    var lines = layout.joints.map(joint => {
+      ends = [joint.first, joint.second].map(end => "p{end.piece}.{end.number}")
+      "join {ends.join(" ")} {if joint.is_crossed { "B-A" } else { "B-B" }}"
+    })
+
+    lines += layout.pieces.map(piece => "{piece.kind.name} {piece.name}")
+    expect read_layout(lines.join("\n")) == layout
+  }
 }
 
 test "a mistake in a layout is reported with its line" {
