@@ -32,5 +32,6 @@
   stay on the main track if they can.
 - An end may be left open. Every answer lists those ends, since a forgotten joint can hide a conflict.
 - A name has letters, digits, `_` and `-`, and its case matters. A layout's lines may be in any order.
+- A line ends with LF, CR LF or CR.
 - There's no limit on a layout's size. 20,000 pieces take under a second. The time grows with the
   square of the size if thousands of crossovers share one long loop, to about 15 s for 100,000.

@@ -60,7 +60,9 @@ pub fn read_plan(layout: Layout, text: Str) -> Plan {
 
 // Passes on each line's first word and its other words, and adds the line's number to a Problem.
 fn for_each_statement(text: Str, handle: fn(Str, [Str]) fails Problem) {
-  for index, line in text.trim_prefix("\u{feff}").lines() {
+  // A lone CR ends a line too. Otherwise a comment would hide all of the track that follows it.
+  plain = text.trim_prefix("\u{feff}").replace("\r\n", "\n").replace("\r", "\n")
+  for index, line in plain.lines() {
     (statement, _comment) = line.cut('#')
     words = statement.words().list()
     if words.is_empty() { continue }

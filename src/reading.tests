@@ -18,6 +18,13 @@ test "reads pieces and joints in any order, among comments and blank lines" {
   expect layout.joints == [Joint { first, second, is_crossed: true }]
 }
 
+test "a comment stops at the end of its line, however lines end" {
+  newline = each("\n", "\r\n", "\r")
+  text = ["# A balloon.", "turnout t", "join t.2 t.3 A-B", ""].join(newline)
+  expect read_layout(text).joints.size == 1
+  expect layout_error("{text}bridge a") == "4: a line here can't begin with 'bridge'"
+}
+
 test "a joint is crossed if its two rails have different letters" {
   (rails, is_crossed) = each(("A-A", false), ("B-B", false), ("A-B", true), ("B-A", true))
   expect read_layout("track a b\njoin a.1 b.1 {rails}").joints[0].is_crossed == is_crossed
