@@ -46,15 +46,49 @@ pub type Layout {
   joint_by_end: Map<End, JointId> = Map(),
 }
   claim every joint in @joints {
-    joint.first.piece < @pieces.size and joint.second.piece < @pieces.size
+    is_end_of(@pieces, joint.first)
+      and is_end_of(@pieces, joint.second)
+      and joint.first != joint.second
   }
+  // Each Map is an index to its List, with nothing missing and nothing extra.
+  claim every id, piece in @pieces { @piece_by_name.get(piece.name) == id }
+  claim every name, id in @piece_by_name { id < @pieces.size and @pieces[id].name == name }
+  claim every id, joint in @joints {
+    @joint_by_end.get(joint.first) == id and @joint_by_end.get(joint.second) == id
+  }
+  claim every end, id in @joint_by_end { id < @joints.size and is_joined_by(@joints[id], end) }
+
+pub spec fn is_end_of(pieces: [Piece], end: End) -> Bool {
+  end.piece < pieces.size and 1 <= end.number <= pieces[end.piece].kind.end_count
+}
+
+pub spec fn is_joined_by(joint: Joint, end: End) -> Bool {
+  end == joint.first or end == joint.second
+}
+
+pub spec fn is_open(layout: Layout, end: End) -> Bool {
+  is_end_of(layout.pieces, end) and every joint in layout.joints { not is_joined_by(joint, end) }
+}
 
 pub data NameTaken {}
 pub type JoinError = no_such_end(End) | end_taken(End)
 
-pub fn Layout.new() -> Layout { Layout {} }
+pub fn Layout.new() -> Layout {
+  claim result.pieces.is_empty() and result.joints.is_empty()
+
+  Layout {}
+}
 
 pub fn Layout.add_piece(edit self, name: Str, kind: Kind) -> ignorable PieceId {
+  claim fails == any piece in old @pieces { piece.name == name }
+  claim if fails {
+    identical(self, old self)
+  } else {
+    result == old @pieces.size and @pieces == old @pieces + [Piece { name, kind }]
+  }
+
+  claim @joints == old @joints
+
   if @piece_by_name.has(name) { fail NameTaken {} }
 
   piece = @pieces.size
@@ -71,6 +105,23 @@ pub fn Layout.join(
   second: End,
   second_rail: Rail,
 ) -> ignorable JointId {
+  claim succeeds == (is_open(old self, first) and is_open(old self, second) and first != second)
+  claim if fails { identical(self, old self) }
+
+  // It adds one joint, at which just those rails meet, and changes nothing else.
+  claim if succeeds {
+    added = @joints[result]
+    result == old @joints.size
+      and @joints == old @joints + [added]
+      and added.first == first
+      and added.second == second
+      and every rail: Rail {
+        (added.rail_across(rail) == second_rail) == (rail == first_rail)
+      }
+  }
+
+  claim @pieces == old @pieces
+
   @check_free(first)
   @check_free(second)
   if first == second { fail JoinError.end_taken(second) }
@@ -93,20 +144,39 @@ pub fn Layout.has_end(self, end: End) -> Bool {
   end.piece < @pieces.size and 1 <= end.number <= @pieces[end.piece].kind.end_count
 }
 
-pub fn Layout.find_piece(self, name: Str) -> PieceId? { @piece_by_name.get(name) }
+pub fn Layout.find_piece(self, name: Str) -> PieceId? {
+  claim every id, piece in @pieces { (result == id) == (piece.name == name) }
+  claim if result is some(id) { id < @pieces.size }
 
-pub fn Layout.joint_at(self, end: End) -> JointId? { @joint_by_end.get(end) }
+  @piece_by_name.get(name)
+}
+
+pub fn Layout.joint_at(self, end: End) -> JointId? {
+  claim every id, joint in @joints { (result == id) == is_joined_by(joint, end) }
+  claim if result is some(id) { id < @joints.size }
+
+  @joint_by_end.get(end)
+}
 
 pub fn Layout.end_name(self, end: End) -> Text { "{@pieces[end.piece].name}.{end.number}" }
 
 pub fn Layout.ends_of(self, piece: PieceId) -> List<End> {
+  claim every end in result { end.piece == piece and is_end_of(@pieces, end) }
+  claim every end: End {
+    if end.piece == piece and is_end_of(@pieces, end) { result.has(end) }
+  }
+
   List.filled_by(@pieces[piece].kind.end_count, index => End { piece, number: index + 1 })
 }
 
 // The ends that nothing is joined to. One that's open by mistake can hide a conflict.
 pub fn Layout.open_ends(self) -> List<End> {
+  claim every end: End { result.has(end) == is_open(self, end) }
+
   var ends = List<End>()
   for piece in 0..@pieces.size {
+    invariant every end: End { ends.has(end) == (end.piece < piece and is_open(self, end)) }
+
     ends += @ends_of(piece).filter(end => @joint_at(end) is none)
   }
 
