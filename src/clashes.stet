@@ -16,14 +16,19 @@ pub fn choose_closed_joints(layout: Layout, is_live: [Bool]) -> List<Bool> {
   // A reversing path clashes at the last of its joints to be closed, so short runs go first. But
   // that can close a dogbone's oval before any of its crossovers, and leave a clash on every one,
   // which no single move improves. So the opposite order gets a try too.
-  first_try = close_in_order(layout, others + run_ends, run_lengths)
-  second_try = close_in_order(layout, others + run_ends.reversed(), run_lengths)
+  first_try = close_in_order(layout, is_live, others + run_ends, run_lengths)
+  second_try = close_in_order(layout, is_live, others + run_ends.reversed(), run_lengths)
   closes_more = second_try.count(closed => closed) > first_try.count(closed => closed)
   if closes_more { second_try } else { first_try }
 }
 
 // Closes each of the live joints in turn unless it would short, and then improves on that.
-fn close_in_order(layout: Layout, live: [JointId], run_lengths: [Int]) -> List<Bool> {
+fn close_in_order(
+  layout: Layout,
+  is_live: [Bool],
+  live: [JointId],
+  run_lengths: [Int],
+) -> List<Bool> {
   var is_closed = List.filled(layout.joints.size, false), wiring = Wiring.new()
   for id in live {
     if wiring.clashes_at(layout.joints[id]) { continue }
@@ -31,7 +36,7 @@ fn close_in_order(layout: Layout, live: [JointId], run_lengths: [Int]) -> List<B
     is_closed[id] = true
   }
 
-  while move_clashes(layout, live, run_lengths, edit is_closed) {}
+  while move_clashes(layout, is_live, live, run_lengths, edit is_closed) {}
   is_closed
 }
 
@@ -44,6 +49,7 @@ fn close_in_order(layout: Layout, live: [JointId], run_lengths: [Int]) -> List<B
 // leaves fewer clashes, or else as many on longer runs.
 fn move_clashes(
   layout: Layout,
+  is_live: [Bool],
   live: [JointId],
   run_lengths: [Int],
   edit is_closed: List<Bool>,
@@ -51,7 +57,7 @@ fn move_clashes(
   clashes = live.filter(id => not is_closed[id])
   if clashes.is_empty() { return false }
 
-  trees = Forest.grow(layout, is_closed)
+  trees = Forest.grow(layout, is_live, is_closed)
   is_bottleneck = find_bottlenecks(layout, trees, is_closed)
   var clashes_over = List.filled(layout.joints.size, 0)
   for clash in clashes {
@@ -79,6 +85,8 @@ fn move_clashes(
 }
 
 fn find_bottlenecks(layout: Layout, trees: Forest, is_closed: [Bool]) -> List<Bool> {
+  proved require trees.spans(layout)
+
   var is_bottleneck = copy is_closed
   for id in layout.joint_ids() {
     if not is_closed[id] or trees.has_joint(layout, id) { continue }

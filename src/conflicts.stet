@@ -50,12 +50,13 @@ pub fn survey(layout: Layout, is_live: [Bool]) -> Survey {
     }
   }
 
-  trees = Forest.grow(layout, choose_closed_joints(layout, is_live))
+  trees = Forest.grow(layout, is_live, choose_closed_joints(layout, is_live))
   var conflicts = List<Conflict>()
   for id, joint in layout.joints {
     if not is_live[id] or agrees(trees.polarity, joint) { continue }
     path = trees.loop_through(layout, id)
     if not (confirm_reversing(layout, path) and path.all(step => is_live[step.joint])) {
+      prove false  // This panic can't be reached.
       panic("a clash and the tree around it make a live reversing path")
     }
 

@@ -1,57 +1,191 @@
 // Spreads a polarity outward over the track, and remembers the way back from each piece.
+part proofs/forest
+
 import ./layout { JointId, Layout, PieceId, Rail }
-import ./reversing { Polarity, Step }
+import ./reversing { Polarity, Step, agrees_at, is_path, is_reversing, is_step }
 
-// A breadth-first tree for each connected part. The polarity agrees at every joint of a tree.
-pub type Forest { pub readonly polarity: Polarity, toward_root: List<Step?>, depth: List<Int> }
+// A tree for each connected part of the live track. The polarity agrees at every joint of a tree.
+pub type Forest {
+  pub readonly is_live: List<Bool>,
+  pub readonly polarity: Polarity,
+  places: List<Place?>,
+}
 
-// `is_usable` says, for each joint, whether a tree may grow over it.
-pub fn Forest.grow(layout: Layout, is_usable: [Bool]) -> Forest {
+// Where a piece is in its tree.
+data Place { root: PieceId, depth: Size = 0, toward_root: Step? = none }
+
+// The trees are made of live joints, and the two pieces of every live joint are in the same tree.
+pub spec fn Forest.spans(self, layout: Layout) -> Bool {
+  is_sound(self, layout)
+    and (every piece in 0..layout.pieces.size { root_of(self, piece) is not none })
+    and is_finished(self, layout)
+}
+
+// Grows the trees breadth first. They take a joint that isn't preferred only when there's no other
+// way on, so they span the live track whichever are preferred.
+pub fn Forest.grow(layout: Layout, is_live: [Bool], is_preferred: [Bool]) -> Forest {
+  require is_live.size == layout.joints.size, is_preferred.size == layout.joints.size
+
+  claim never panics
+  claim terminates
   claim result.polarity.size == layout.pieces.size
+  claim result.is_live == is_live and result.spans(layout)
 
   count = layout.pieces.size
-  var polarity = List.filled(count, Rail.a), depth = List.filled(count, 0)
-  var toward_root: List<Step?> = List.filled(count, none)
-  var is_reached = List.filled(count, false), waiting = Deque<PieceId>()
-
-  // Turnouts get to be roots first, so that each loop is told from a turnout, if it has one.
-  roots = List.filled_by(count, id => id).sorted_by(id => not layout.pieces[id].kind.has_branches())
-  for root in roots {
-    if is_reached[root] { continue }
-    is_reached[root] = true
-    waiting.push_back(root)
-
-    while waiting.pop_front() is some(piece) {
-      for step in steps_from(layout, piece) {
-        if not is_usable[step.joint] or is_reached[step.to] { continue }
-        is_reached[step.to] = true
-        polarity[step.to] = layout.joints[step.joint].rail_across(polarity[piece])
-        toward_root[step.to] = step.backward()
-        depth[step.to] = depth[piece] + 1
-        waiting.push_back(step.to)
-      }
-    }
+  var forest = Forest {
+    is_live,
+    polarity: List.filled(count, Rail.a),
+    places: List.filled(count, none),
   }
 
-  Forest { polarity, toward_root, depth }
+  // Turnouts get to be roots first, so that each loop is told from a turnout, if it has one.
+  pieces = List.filled_by(count, id => id)
+  roots = pieces.filter(id => layout.pieces[id].kind.has_branches()) + pieces
+  for at, root in roots {
+    invariant forest.is_live == is_live and is_sound(forest, layout) and is_finished(forest, layout)
+    invariant every i in 0..at { root_of(forest, roots[i]) is not none }
+
+    if forest.places[root] is none { forest.grow_tree(layout, is_preferred, root) }
+  }
+
+  prove every piece in 0..count { roots[roots.size - count + piece] == piece }
+  forest
+}
+
+fn Forest.grow_tree(edit self, layout: Layout, is_preferred: [Bool], root: PieceId) {
+  require is_preferred.size == layout.joints.size, root < layout.pieces.size
+  proved require is_sound(self, layout) and is_finished(self, layout)
+  proved require root_of(self, root) is none
+
+  claim never panics
+  claim terminates
+  claim is_sound(self, layout) and is_finished(self, layout)
+  claim root_of(self, root) is not none
+  claim every piece in 0..layout.pieces.size {
+    if root_of(old self, piece) is not none { root_of(self, piece) is not none }
+  }
+
+  var frontier = Frontier {}
+  @places[root] = Place { root }
+  frontier.add_steps_from(layout, @is_live, is_preferred, root)
+  while frontier.next() is some(step) {
+    decreases (@places.count(place => place is none), frontier.size())
+    invariant is_sound(self, layout)
+    invariant root_of(self, root) is not none
+    invariant every piece in 0..layout.pieces.size {
+      if root_of(old self, piece) is not none { root_of(self, piece) is not none }
+    }
+
+    invariant is_frontier_of(self, layout, root, frontier)
+
+    if @places[step.to] is not none { continue }
+    @attach(layout, step)
+    frontier.add_steps_from(layout, @is_live, is_preferred, step.to)
+  }
+
+  proof empty_frontier_finishes(self, layout, root, frontier)
+}
+
+// Adds the piece that this step leads to.
+fn Forest.attach(edit self, layout: Layout, step: Step) {
+  proved require is_sound(self, layout) and is_live_step(layout, @is_live, step)
+  proved require root_of(self, step.from) is not none and root_of(self, step.to) is none
+
+  claim never panics
+  claim is_sound(self, layout)
+  claim root_of(self, step.to) == root_of(old self, step.from)
+  claim every piece in 0..layout.pieces.size {
+    piece == step.to or root_of(self, piece) == root_of(old self, piece)
+  }
+
+  claim @places.count(place => place is none) < (old @places).count(place => place is none)
+
+  parent = @place(step.from)
+  @polarity[step.to] = layout.joints[step.joint].rail_across(@polarity[step.from])
+  @places[step.to] = Place { ..parent, depth: parent.depth + 1, toward_root: step.backward() }
+}
+
+fn Forest.place(self, piece: PieceId) -> Place {
+  @places[piece] else panic("the piece is in a tree")
+}
+
+// The steps that a growing tree has yet to try.
+type Frontier { preferred: Deque<Step> = Deque(), others: Deque<Step> = Deque() }
+
+fn Frontier.add_steps_from(
+  edit self,
+  layout: Layout,
+  is_live: [Bool],
+  is_preferred: [Bool],
+  piece: PieceId,
+) {
+  require is_live.size == layout.joints.size, is_preferred.size == layout.joints.size
+  require piece < layout.pieces.size
+
+  claim never panics
+  claim every step: Step {
+    @has(step)
+      == ((old self).has(step) or (step.from == piece and is_live_step(layout, is_live, step)))
+  }
+
+  steps = steps_from(layout, piece)
+  for at, step in steps {
+    invariant every other: Step {
+      @has(other) == ((old self).has(other) or (steps[..at].has(other) and is_live[other.joint]))
+    }
+
+    if not is_live[step.joint] { continue }
+    if is_preferred[step.joint] { @preferred.push_back(step) } else { @others.push_back(step) }
+  }
+}
+
+fn Frontier.next(edit self) -> Step? {
+  claim every step: Step { (old self).has(step) == (@has(step) or result == step) }
+  claim if result is none {
+    every step: Step { not @has(step) }
+  } else {
+    @size() < (old self).size()
+  }
+
+  @preferred.pop_front() else @others.pop_front()
 }
 
 pub fn Forest.has_joint(self, layout: Layout, id: JointId) -> Bool {
+  require id < layout.joints.size
+  proved require @spans(layout)
+
+  claim never panics
+
   joint = layout.joints[id]
-  @toward_root[joint.first.piece]?.joint == id or @toward_root[joint.second.piece]?.joint == id
+  @place(joint.first.piece).toward_root?.joint == id
+    or @place(joint.second.piece).toward_root?.joint == id
 }
 
 // The closed path that a joint makes with the tree that has both of its pieces. It begins at the
 // piece where the path forks off toward the root.
 pub fn Forest.loop_through(self, layout: Layout, id: JointId) -> List<Step> {
+  require id < @is_live.size and @is_live[id]
+  proved require @spans(layout)
+
+  claim never panics
+  claim terminates
   claim any step in result { step.joint == id }
+  claim every step in result { step.joint < @is_live.size and @is_live[step.joint] }
+  claim if not agrees_at(layout, @polarity, id) { is_reversing(layout, result) }
 
   joint = layout.joints[id]
   across = Step { joint: id, from: joint.first.piece, to: joint.second.piece }
   var way_out = List<Step>(), way_back = List<Step>()
   var near = across.from, far = across.to
+  prove is_live_step(layout, @is_live, across)
   while near != far {
-    if @depth[near] >= @depth[far] {
+    decreases depth_of(self, near) + depth_of(self, far)
+    invariant root_of(self, near) is not none and root_of(self, near) == root_of(self, far)
+    invariant is_tree_walk(self, layout, near, way_out.reversed(), across.from)
+    invariant is_tree_walk(self, layout, across.to, way_back, far)
+
+    prove is_well_placed(self, layout, near) and is_well_placed(self, layout, far)
+    if @place(near).depth >= @place(far).depth {
       step = @climb(near)
       way_out.push(step.backward())
       near = step.to
@@ -63,14 +197,23 @@ pub fn Forest.loop_through(self, layout: Layout, id: JointId) -> List<Step> {
   }
 
   way_out.reverse()
+  proof clash_closes_reversal(self, layout, near, way_out, across, way_back)
   way_out + [across] + way_back
 }
 
 fn Forest.climb(self, piece: PieceId) -> Step {
-  @toward_root[piece] else panic("a joint's two pieces are in the same tree")
+  @place(piece).toward_root else panic("a joint's two pieces are in the same tree")
 }
 
 pub fn steps_from(layout: Layout, piece: PieceId) -> List<Step> {
+  require piece < layout.pieces.size
+
+  claim never panics
+  claim every step in result { step.from == piece and is_step(layout, step) }
+  claim every step: Step {
+    if step.from == piece and is_step(layout, step) { result.has(step) }
+  }
+
   layout.ends_of(piece).filter_map(end => {
     joint = try layout.joint_at(end)
     Step { joint, from: piece, to: layout.joints[joint].end_across(end).piece }

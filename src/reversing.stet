@@ -93,3 +93,22 @@ proof fn sign_is_kept(layout: Layout, polarity: [Rail], path: [Step], count: Int
 
   if count > 1 { sign_is_kept(layout, polarity, path, count - 1) }
 }
+
+// If the polarity clashes at just one step, the path changes sign there and nowhere else.
+pub proof fn one_clash_flips_sign(
+  layout: Layout,
+  polarity: [Rail],
+  path: [Step],
+  clash: Int,
+  count: Int,
+) {
+  require is_path(layout, path), 0 < count <= path.size, 0 <= clash
+  require polarity.size == layout.pieces.size
+  require every i, step in path { agrees_at(layout, polarity, step.joint) == (i != clash) }
+  claim (rail_after(layout, path, count) == polarity[path[count - 1].to])
+    == ((polarity[path[0].from] == :a) == (count <= clash))
+
+  if count > 1 {
+    one_clash_flips_sign(layout, polarity, path, clash, count - 1)
+  }
+}
