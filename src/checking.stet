@@ -14,6 +14,9 @@ pub type Fault =
   | unswitched(List<Step>)  // This one crosses gaps, but stays in one section or on the main track.
 
 pub fn find_faults(layout: Layout, plan: Plan) -> List<Fault> {
+  claim never panics
+  claim terminates
+
   // A plan passes if it's safe, and only then.
   claim result.is_empty() == is_safe(layout, plan)
   claim if result.is_empty() { can_be_wired(layout, plan) }

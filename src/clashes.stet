@@ -7,6 +7,12 @@ import ./wiring { Wiring }
 
 // Marks all of the live joints that can be closed without a short. The others are the clashes.
 pub fn choose_closed_joints(layout: Layout, is_live: [Bool]) -> List<Bool> {
+  require is_live.size == layout.joints.size
+
+  claim never panics
+  claim terminates
+  claim result.size == layout.joints.size
+
   runs = Runs.of(layout)
   run_lengths = layout.joints.map(joint => runs.ending_at(layout, joint).size)
   live = layout.joint_ids().filter(id => is_live[id])
@@ -29,6 +35,13 @@ fn close_in_order(
   live: [JointId],
   run_lengths: [Int],
 ) -> List<Bool> {
+  proved require is_live.size == layout.joints.size and run_lengths.size == layout.joints.size
+  proved require every id in live { id < layout.joints.size }
+
+  claim never panics
+  claim terminates
+  claim result.size == layout.joints.size
+
   var is_closed = List.filled(layout.joints.size, false), wiring = Wiring.new()
   for id in live {
     if wiring.clashes_at(layout.joints[id]) { continue }
@@ -36,8 +49,23 @@ fn close_in_order(
     is_closed[id] = true
   }
 
-  while move_clashes(layout, is_live, live, run_lengths, edit is_closed) {}
+  // Every round that moves a clash lowers the cost. Stopping if one didn't shows that this ends.
+  var best = cost(live, run_lengths, is_closed)
+  while move_clashes(layout, is_live, run_lengths, edit is_closed) {
+    decreases (best.0, best.1 - i128.min_value())
+
+    latest = cost(live, run_lengths, is_closed)
+    if latest >= best { break }
+    best = latest
+  }
+
   is_closed
+}
+
+// Fewer clashes cost less, and so do as many on longer runs.
+fn cost(live: [JointId], run_lengths: [Int], is_closed: [Bool]) -> (Size, i128) {
+  clashes = live.filter(id => not is_closed[id])
+  (clashes.size, -clashes.sum(id => i128(run_lengths[id])))
 }
 
 // A closed joint is a bottleneck if it's the only way between its two sides. Swapping the polarity
@@ -50,22 +78,27 @@ fn close_in_order(
 fn move_clashes(
   layout: Layout,
   is_live: [Bool],
-  live: [JointId],
   run_lengths: [Int],
   edit is_closed: List<Bool>,
 ) -> Bool {
-  clashes = live.filter(id => not is_closed[id])
+  proved require is_live.size == layout.joints.size and run_lengths.size == layout.joints.size
+  proved require is_closed.size == layout.joints.size
+
+  claim never panics
+  claim terminates
+  claim is_closed.size == layout.joints.size
+
+  clashes = layout.joint_ids().filter(id => is_live[id] and not is_closed[id])
   if clashes.is_empty() { return false }
 
   trees = Forest.grow(layout, is_live, is_closed)
   is_bottleneck = find_bottlenecks(layout, trees, is_closed)
-  var clashes_over = List.filled(layout.joints.size, 0)
-  for clash in clashes {
-    for step in trees.loop_through(layout, clash) { clashes_over[step.joint] += 1 }
-  }
+  clashes_over = count_loops_over(layout, trees, clashes)
 
   var voters = Map<JointId, List<JointId>>()
   for clash in clashes {
+    invariant are_joints(layout, voters)
+
     candidates = trees.loop_through(layout, clash)
       .map(step => step.joint)
       .filter(id => is_bottleneck[id] and run_lengths[id] > 0)
@@ -84,12 +117,46 @@ fn move_clashes(
   not voters.is_empty()
 }
 
+spec fn are_joints(layout: Layout, voters: Map<JointId, List<JointId>>) -> Bool {
+  every bottleneck, moved in voters {
+    bottleneck < layout.joints.size and every clash in moved { clash < layout.joints.size }
+  }
+}
+
+// For each joint, the number of these clashes whose loops pass over it.
+fn count_loops_over(layout: Layout, trees: Forest, clashes: [JointId]) -> List<Int> {
+  proved require trees.spans(layout) and clashes.size <= layout.joints.size
+  proved require every clash in clashes { clash < layout.joints.size and trees.is_live[clash] }
+
+  claim never panics
+  claim terminates
+  claim result.size == layout.joints.size
+
+  var counts = List.filled(layout.joints.size, 0)
+  for done, clash in clashes {
+    // No count overflows, since a loop has fewer than 2^32 steps.
+    invariant every count in counts { count <= done * (1 << 32) }
+
+    for at, step in trees.loop_through(layout, clash) {
+      invariant every count in counts { count <= done * (1 << 32) + at }
+
+      counts[step.joint] += 1
+    }
+  }
+
+  counts
+}
+
 fn find_bottlenecks(layout: Layout, trees: Forest, is_closed: [Bool]) -> List<Bool> {
-  proved require trees.spans(layout)
+  proved require trees.spans(layout) and is_closed.size == layout.joints.size
+
+  claim never panics
+  claim terminates
+  claim result.size == layout.joints.size
 
   var is_bottleneck = copy is_closed
   for id in layout.joint_ids() {
-    if not is_closed[id] or trees.has_joint(layout, id) { continue }
+    if not (trees.is_live[id] and is_closed[id]) or trees.has_joint(layout, id) { continue }
     for step in trees.loop_through(layout, id) { is_bottleneck[step.joint] = false }
   }
 

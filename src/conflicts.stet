@@ -12,6 +12,9 @@ pub data Conflict { joint: JointId, path: List<Step> }
 pub data Survey { polarity: Polarity, conflicts: List<Conflict> }
 
 pub fn find_conflicts(layout: Layout) -> List<Conflict> {
+  claim never panics
+  claim terminates
+
   // Every conflict is real.
   claim every conflict in result { is_reversing(layout, conflict.path) }
   claim every conflict in result { has_its_joint(conflict) }
@@ -41,6 +44,8 @@ pub fn find_conflicts(layout: Layout) -> List<Conflict> {
 pub fn survey(layout: Layout, is_live: [Bool]) -> Survey {
   require is_live.size == layout.joints.size
 
+  claim never panics
+  claim terminates
   claim result.polarity.size == layout.pieces.size
   claim every conflict in result.conflicts { is_live_and_reversing(layout, is_live, conflict.path) }
   claim every conflict in result.conflicts { has_its_joint(conflict) }
@@ -56,7 +61,6 @@ pub fn survey(layout: Layout, is_live: [Bool]) -> Survey {
     if not is_live[id] or agrees(trees.polarity, joint) { continue }
     path = trees.loop_through(layout, id)
     if not (confirm_reversing(layout, path) and path.all(step => is_live[step.joint])) {
-      prove false  // This panic can't be reached.
       panic("a clash and the tree around it make a live reversing path")
     }
 

@@ -169,6 +169,7 @@ pub fn Forest.loop_through(self, layout: Layout, id: JointId) -> List<Step> {
 
   claim never panics
   claim terminates
+  claim result.size < 2 * layout.pieces.size
   claim any step in result { step.joint == id }
   claim every step in result { step.joint < @is_live.size and @is_live[step.joint] }
   claim if not agrees_at(layout, @polarity, id) { is_reversing(layout, result) }
@@ -178,9 +179,12 @@ pub fn Forest.loop_through(self, layout: Layout, id: JointId) -> List<Step> {
   var way_out = List<Step>(), way_back = List<Step>()
   var near = across.from, far = across.to
   prove is_live_step(layout, @is_live, across)
+  prove is_well_placed(self, layout, near) and is_well_placed(self, layout, far)
   while near != far {
     decreases depth_of(self, near) + depth_of(self, far)
     invariant root_of(self, near) is not none and root_of(self, near) == root_of(self, far)
+    invariant way_out.size + depth_of(self, near) < layout.pieces.size
+    invariant way_back.size + depth_of(self, far) < layout.pieces.size
     invariant is_tree_walk(self, layout, near, way_out.reversed(), across.from)
     invariant is_tree_walk(self, layout, across.to, way_back, far)
 

@@ -39,12 +39,16 @@ pub fn Joint.end_across(self, end: End) -> End {
   if end == @first { @second } else { @first }
 }
 
+// The searches give each rail a 32-bit number.
+const max_pieces = 1 << 31
+
 pub type Layout {
   pub readonly pieces: List<Piece> = [],
   pub readonly joints: List<Joint> = [],
   piece_by_name: Map<Text, PieceId> = Map(),
   joint_by_end: Map<End, JointId> = Map(),
 }
+  claim @pieces.size <= max_pieces and 2 * @joints.size == @joint_by_end.size
   claim every joint in @joints {
     is_end_of(@pieces, joint.first)
       and is_end_of(@pieces, joint.second)
@@ -90,6 +94,7 @@ pub fn Layout.add_piece(edit self, name: Str, kind: Kind) -> ignorable PieceId {
   claim @joints == old @joints
 
   if @piece_by_name.has(name) { fail NameTaken {} }
+  if @pieces.size == max_pieces { panic("a layout has room for 2^31 pieces") }
 
   piece = @pieces.size
   @pieces.push(Piece { name, kind })

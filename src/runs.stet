@@ -5,7 +5,14 @@ import ./layout { Joint, Layout, PieceId }
 
 pub type Runs { run_of: List<Size>, members: List<List<PieceId>> }
 
+pub spec fn Runs.covers(self, layout: Layout) -> Bool {
+  @run_of.size == layout.pieces.size and every run in @run_of { run < @members.size }
+}
+
 pub fn Runs.of(layout: Layout) -> Runs {
+  claim never panics
+  claim result.covers(layout)
+
   var runs = UnionFind.new()
   for joint in layout.joints {
     if is_plain(layout, joint.first.piece) and is_plain(layout, joint.second.piece) {

@@ -30,7 +30,7 @@ spec fn is_well_placed(forest: Forest, layout: Layout, piece: Int) -> Bool {
     and agrees_at(layout, forest.polarity, step.joint)
     and place.root == parent.root
     and place.depth == parent.depth + 1
-    and place.depth <= forest.places.count(each => each is not none)
+    and place.depth < forest.places.count(each => each is not none)
 }
 
 // No live joint leads out of a tree.
