@@ -4,7 +4,8 @@ part proofs/checking
 import ./conflicts { survey }
 import ./layout { JointId, Layout, PieceId, Rail }
 import ./plan {
-  Plan, can_be_wired, changes_section, cuts_off_every_section, is_isolated, is_safe, never_shorts,
+  Plan, can_be_wired, changes_section, cuts_off_every_section, has_polarity, is_isolated, is_safe,
+  never_shorts, suits,
 }
 import ./reversing { Step, agrees_at, is_path, is_reversing }
 
@@ -19,7 +20,7 @@ pub fn find_faults(layout: Layout, plan: Plan) -> List<Fault> {
 
   // A plan passes if it's safe, and only then.
   claim result.is_empty() == is_safe(layout, plan)
-  claim if result.is_empty() { can_be_wired(layout, plan) }
+  claim if result.is_empty() { can_be_wired(layout, plan) and has_polarity(layout, plan) }
 
   // What each fault says is true.
   claim every fault in result { is_real(layout, plan, fault) }

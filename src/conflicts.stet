@@ -1,7 +1,7 @@
 // Finds where the track shorts itself.
 import ./clashes { choose_closed_joints }
 import ./forest { Forest }
-import ./layout { JointId, Layout }
+import ./layout { JointId, Layout, Rail }
 import ./reversing { Polarity, Step, agrees, agrees_at, confirm_reversing, is_reversing }
 
 // A reversing path, and the joint on it where the survey's polarity clashes.
@@ -28,6 +28,9 @@ pub fn find_conflicts(layout: Layout) -> List<Conflict> {
     }
   }
 
+  // With the conflicts' joints cut, the track could be fed.
+  claim are_clashes(layout, result.map(conflict => conflict.joint))
+
   found = survey(layout, List.filled(layout.joints.size, true))
   prove every path: List<Step> {
     if is_reversing(layout, path) {
@@ -37,6 +40,7 @@ pub fn find_conflicts(layout: Layout) -> List<Conflict> {
     reversing.every_polarity_clashes(layout, found.polarity, path)
   }
 
+  prove clashes_just_at(layout, found.polarity, found.conflicts.map(conflict => conflict.joint))
   found.conflicts
 }
 
@@ -49,6 +53,10 @@ pub fn survey(layout: Layout, is_live: [Bool]) -> Survey {
   claim result.polarity.size == layout.pieces.size
   claim every conflict in result.conflicts { is_live_and_reversing(layout, is_live, conflict.path) }
   claim every conflict in result.conflicts { has_its_joint(conflict) }
+  claim every conflict in result.conflicts {
+    conflict.joint < layout.joints.size and not agrees_at(layout, result.polarity, conflict.joint)
+  }
+
   claim every id in 0..layout.joints.size {
     if is_live[id] and not agrees_at(layout, result.polarity, id) {
       any conflict in result.conflicts { conflict.joint == id }
@@ -68,6 +76,19 @@ pub fn survey(layout: Layout, is_live: [Bool]) -> Survey {
   }
 
   Survey { polarity: trees.polarity, conflicts }
+}
+
+// Some polarity clashes at these joints, and at no others.
+pub spec fn are_clashes(layout: Layout, ids: [JointId]) -> Bool {
+  any polarity: List<Rail> { clashes_just_at(layout, polarity, ids) }
+}
+
+pub spec fn clashes_just_at(layout: Layout, polarity: [Rail], ids: [JointId]) -> Bool {
+  polarity.size == layout.pieces.size
+    and (every id in ids {
+      id < layout.joints.size and not agrees_at(layout, polarity, id)
+    })
+    and every id in 0..layout.joints.size { ids.has(id) or agrees_at(layout, polarity, id) }
 }
 
 pub spec fn has_its_joint(conflict: Conflict) -> Bool {

@@ -1,6 +1,6 @@
 // A plan: where the gaps are, and which pieces are in isolated sections.
 import ./layout { Joint, JointId, Layout, PieceId, Rail }
-import ./reversing { Step, is_reversing }
+import ./reversing { Step, agrees_at, is_reversing }
 
 // Any number will do. Pieces with the same one share a switch for their polarity.
 pub type SectionId = Int
@@ -16,12 +16,50 @@ pub fn Plan.is_border(self, joint: Joint) -> Bool {
 
 // The pieces of each section, in the layout's order.
 pub fn Plan.sections(self, layout: Layout) -> List<List<PieceId>> {
+  claim never panics
+  claim every pieces in result {
+    any section: SectionId { are_members(layout, self, section, pieces) }
+  }
+
+  claim every piece in 0..layout.pieces.size {
+    if @section_of.has(piece) {
+      any pieces in result { pieces.has(piece) }
+    }
+  }
+
   var members = Map<SectionId, List<PieceId>>()
   for piece in 0..layout.pieces.size {
+    invariant every section, pieces in members {
+      every other: PieceId {
+        pieces.has(other) == (other < piece and @section_of.get(other) == section)
+      }
+    }
+
+    invariant every other in 0..piece {
+      if @section_of.get(other) is some(section) { members.has(section) }
+    }
+
     if @section_of.get(piece) is some(section) { members.get_or_insert(section, []).push(piece) }
   }
 
   members.values()
+}
+
+pub spec fn are_members(layout: Layout, plan: Plan, section: SectionId, pieces: [PieceId]) -> Bool {
+  every piece: PieceId {
+    pieces.has(piece) == (piece < layout.pieces.size and plan.section_of.get(piece) == section)
+  }
+}
+
+// The polarity agrees at every joint within a section, and within the main track.
+pub spec fn suits(layout: Layout, plan: Plan, polarity: [Rail]) -> Bool {
+  polarity.size == layout.pieces.size and every id, joint in layout.joints {
+    plan.is_border(joint) or agrees_at(layout, polarity, id)
+  }
+}
+
+pub spec fn has_polarity(layout: Layout, plan: Plan) -> Bool {
+  any polarity: List<Rail> { suits(layout, plan, polarity) }
 }
 
 // The rest of this file says what makes a plan safe, in the terms of SPEC.md.

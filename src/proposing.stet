@@ -1,8 +1,8 @@
 // Proposes sections to isolate.
 import ./checking { find_faults }
-import ./conflicts { find_conflicts }
-import ./layout { Joint, JointId, Layout }
-import ./plan { Plan, can_be_wired, is_safe }
+import ./conflicts { are_clashes, find_conflicts }
+import ./layout { Joint, JointId, Layout, PieceId }
+import ./plan { Plan, SectionId, can_be_wired, has_polarity, is_safe }
 import ./reversing { Step, is_reversing }
 import ./runs { Runs }
 import ./sections { drop_needless_sections }
@@ -12,6 +12,8 @@ import ./sections { drop_needless_sections }
 pub data Incurable { joint: JointId }
 
 pub fn propose(layout: Layout) -> Plan {
+  claim never panics
+  claim terminates
   claim if succeeds { is_safe(layout, result) and can_be_wired(layout, result) }
 
   // A layout without conflicts gets no gaps.
@@ -39,26 +41,76 @@ fn is_incurable(joint: Joint) -> Bool {
   joint.is_crossed and joint.first.piece == joint.second.piece
 }
 
-// Puts the border of a section at each of the joints where the polarity clashes. The section
-// is the run that ends there, or one of the joint's pieces if no run does.
 fn isolate(layout: Layout, clashes: [JointId]) -> Plan {
-  runs = Runs.of(layout)
-  var plan = Plan {}
-  for id in clashes {
-    joint = layout.joints[id]
-    if plan.is_border(joint) { continue }
+  proved require are_clashes(layout, clashes) and are_curable(layout, clashes)
 
-    run = runs.ending_at(layout, joint)
-    if run.is_empty() { plan.section_of[joint.first.piece] = id }
-    for piece in run { plan.section_of[piece] = id }
-  }
+  claim never panics
+  claim terminates
+  claim is_safe(layout, result)
 
+  var plan = put_borders_at(layout, clashes)
   drop_needless_sections(layout, edit plan)
   for id, joint in layout.joints {
     if plan.is_border(joint) { plan.gaps.add(id) }
   }
 
+  proof checking.any_polarity_shows_safety(layout, plan)
   plan
+}
+
+spec fn are_curable(layout: Layout, clashes: [JointId]) -> Bool {
+  every id in clashes {
+    layout.joints.get(id) is some(joint) and joint.first.piece != joint.second.piece
+  }
+}
+
+// Puts the border of a section at each of the joints where the polarity clashes. The section
+// is the run that ends there, or one of the joint's pieces if no run does.
+fn put_borders_at(layout: Layout, clashes: [JointId]) -> Plan {
+  proved require are_curable(layout, clashes)
+
+  claim never panics
+  claim every id in clashes { result.is_border(layout.joints[id]) }
+
+  runs = Runs.of(layout)
+  var plan = Plan {}
+  for at, id in clashes {
+    invariant every done in clashes[..at] { plan.is_border(layout.joints[done]) }
+    invariant every piece: PieceId {
+      if plan.section_of.get(piece) is some(section) {
+        any done in clashes[..at] { done == section }
+      }
+    }
+
+    joint = layout.joints[id]
+    if plan.is_border(joint) { continue }
+
+    run = runs.ending_at(layout, joint)
+    source = plan.section_of.get(joint.first.piece)
+    carve_out(edit plan, source, if run.is_empty() { [joint.first.piece] } else { run }, id)
+  }
+
+  plan
+}
+
+// Moves those of the pieces that are in `source`, which is none for the main track, to a new
+// section. Taking them from just one place is what keeps every border.
+fn carve_out(edit plan: Plan, source: SectionId?, pieces: [PieceId], section: SectionId) {
+  claim every piece: PieceId {
+    before = (old plan).section_of.get(piece)
+    plan.section_of.get(piece)
+      == if pieces.has(piece) and before == source { section } else { before }
+  }
+
+  for at, piece in pieces {
+    invariant every other: PieceId {
+      before = (old plan).section_of.get(other)
+      plan.section_of.get(other)
+        == if pieces[..at].has(other) and before == source { section } else { before }
+    }
+
+    if plan.section_of.get(piece) == source { plan.section_of[piece] = section }
+  }
 }
 
 proof fn one_joint_cannot_be_isolated(layout: Layout, id: JointId) {

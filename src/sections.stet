@@ -1,10 +1,13 @@
 // Decides which blocks of track need a switch for their polarity.
+part proofs/sections
+
 import graph { UnionFind }
 import ./checking { find_faults }
 import ./forest { steps_from }
-import ./layout { JointId, Layout, PieceId }
-import ./plan { Plan }
-import ./wiring { Wiring }
+import ./layout { JointId, Layout, PieceId, Rail }
+import ./plan { Plan, has_polarity, suits }
+import ./reversing { Step, agrees_at, is_step }
+import ./wiring { Wiring, are_matched }
 
 // Makes a plan of gaps alone, by choosing sections among the blocks that they cut the track into.
 // The plan is safe if any with these gaps is. If none is, every block is a section, so that its
@@ -26,25 +29,95 @@ pub fn choose_sections(layout: Layout, gaps: Set<JointId>) -> Plan {
 // Returns each section to the main track if that causes no short, and leaves the gaps alone. It
 // begins with the busiest, since trains should cross a switched section one at a time.
 //
-// Each section has to be one connected block, with no conflict in it or in the main track.
+// A section that isn't one connected block may be kept though it isn't needed.
 pub fn drop_needless_sections(layout: Layout, edit plan: Plan) {
-  claim plan.gaps == old plan.gaps
+  proved require has_polarity(layout, plan)
+
+  claim never panics
+  claim terminates
+  claim identical(plan.gaps, old plan.gaps)
+  claim has_polarity(layout, plan) and has_no_new_border(layout, old plan, plan)
+
+  var wiring = wire_up(layout, plan), sections = plan.sections(layout)
+  sections.sort_by(pieces => (-turnout_count(layout, pieces), -pieces.size))
+  for pieces in sections {
+    invariant identical(plan.gaps, old plan.gaps)
+    invariant has_polarity(layout, plan) and has_no_new_border(layout, old plan, plan)
+    invariant is_wiring_of(layout, plan, wiring)
+    invariant every others in sections { is_whole(layout, plan, others) }
+
+    exits = exits_to_main(layout, plan, pieces)
+    if wiring.would_short(layout, exits) { continue }
+
+    spec before = plan
+    spec wiring_before = wiring
+    connect_exits(layout, edit wiring, exits)
+    return_to_main(edit plan, pieces)
+    proof dropping_is_harmless(layout, before, wiring_before, pieces, exits, plan, wiring)
+  }
+}
+
+pub spec fn has_no_new_border(layout: Layout, before: Plan, after: Plan) -> Bool {
+  every joint in layout.joints { before.is_border(joint) or not after.is_border(joint) }
+}
+
+// Connects the joints within each section, and within the main track.
+fn wire_up(layout: Layout, plan: Plan) -> Wiring {
+  claim never panics
+  claim is_wiring_of(layout, plan, result)
 
   var wiring = Wiring.new()
-  for joint in layout.joints {
+  for at, joint in layout.joints {
+    invariant every polarity: List<Rail> {
+      if polarity.size == layout.pieces.size {
+        wiring.allows(polarity) == every id in 0..at {
+          plan.is_border(layout.joints[id]) or agrees_at(layout, polarity, id)
+        }
+      }
+    }
+
     if not plan.is_border(joint) { wiring.connect(joint) }
   }
 
-  var sections = plan.sections(layout)
-  sections.sort_by(pieces => (-turnout_count(layout, pieces), -pieces.size))
-  for pieces in sections {
-    exits = pieces
-      .flat_map(piece => steps_from(layout, piece))
-      .filter(step => not plan.section_of.has(step.to))
-    if wiring.would_short(layout, exits) { continue }
+  wiring
+}
 
-    for exit in exits { wiring.connect(layout.joints[exit.joint]) }
-    for piece in pieces { plan.section_of.swap_remove(piece) }
+fn exits_to_main(layout: Layout, plan: Plan, pieces: [PieceId]) -> List<Step> {
+  proved require every piece in pieces { piece < layout.pieces.size }
+
+  claim never panics
+  claim are_exits(layout, plan, pieces, result)
+
+  var exits = List<Step>()
+  for at, piece in pieces {
+    invariant are_exits(layout, plan, pieces[..at], exits)
+
+    exits += steps_from(layout, piece).filter(step => not plan.section_of.has(step.to))
+  }
+
+  exits
+}
+
+fn connect_exits(layout: Layout, edit wiring: Wiring, exits: [Step]) {
+  proved require every exit in exits { is_step(layout, exit) }
+
+  claim never panics
+  claim has_connected(layout, old wiring, exits, wiring)
+
+  for at, exit in exits {
+    invariant has_connected(layout, old wiring, exits[..at], wiring)
+
+    wiring.connect(layout.joints[exit.joint])
+  }
+}
+
+fn return_to_main(edit plan: Plan, pieces: [PieceId]) {
+  claim identical(plan.gaps, old plan.gaps) and has_dropped(old plan, pieces, plan)
+
+  for at, piece in pieces {
+    invariant has_dropped(old plan, pieces[..at], plan)
+
+    plan.section_of.swap_remove(piece)
   }
 }
 

@@ -1,13 +1,20 @@
 part of checking
 
+pub proof fn any_polarity_shows_safety(layout: Layout, plan: Plan) {
+  require cuts_off_every_section(layout, plan), has_polarity(layout, plan)
+  claim is_safe(layout, plan)
+
+  prove every polarity: List<Rail> {
+    if suits(layout, plan, polarity) { is_safe(layout, plan) }
+  } by {
+    polarity_shows_safety(layout, plan, polarity)
+  }
+}
+
 // If one polarity suits each section and the main track, a reversing path can clash only at a
 // border. It's a closed path, so having crossed a border one way, it has to cross back.
 proof fn polarity_shows_safety(layout: Layout, plan: Plan, polarity: [Rail]) {
-  require cuts_off_every_section(layout, plan)
-  require every id, joint in layout.joints {
-    plan.is_border(joint) or agrees_at(layout, polarity, id)
-  }
-
+  require cuts_off_every_section(layout, plan), suits(layout, plan, polarity)
   claim is_safe(layout, plan)
 
   prove every path: List<Step> {
