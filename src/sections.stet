@@ -2,27 +2,81 @@
 part proofs/sections
 
 import graph { UnionFind }
-import ./checking { find_faults }
+import ./checking { Fault, find_faults, is_real }
 import ./forest { steps_from }
-import ./layout { JointId, Layout, PieceId, Rail }
-import ./plan { Plan, has_polarity, suits }
-import ./reversing { Step, agrees_at, is_step }
+import ./layout { Joint, JointId, Layout, PieceId, Rail }
+import ./plan { Plan, cuts_off_every_section, has_polarity, is_isolated, is_safe, suits }
+import ./reversing { Step, agrees_at, is_reversing, is_step }
 import ./wiring { Wiring, are_matched }
 
 // Makes a plan of gaps alone, by choosing sections among the blocks that they cut the track into.
-// The plan is safe if any with these gaps is. If none is, every block is a section, so that its
-// faults are the ones that only more gaps can cure.
+// If no choice is safe, every block is a section.
 pub fn choose_sections(layout: Layout, gaps: Set<JointId>) -> Plan {
+  claim never panics
+  claim terminates
   claim result.gaps == gaps
+
+  // The plan is safe if any with these gaps is.
+  claim every other: Plan {
+    if other.gaps == gaps and is_safe(layout, other) { is_safe(layout, result) }
+  }
+
+  // The sections are never to blame: each fault that the plan has is one that only more gaps can
+  // cure.
+  claim every fault: Fault {
+    if is_real(layout, result, fault) { needs_more_gaps(layout, gaps, fault) }
+  }
+
+  var plan = section_per_block(layout, gaps)
+  if find_faults(layout, plan).is_empty() {
+    drop_needless_sections(layout, edit plan)
+    proof checking.any_polarity_shows_safety(layout, plan)
+  } else {
+    proof blocks_are_best(layout, plan)
+  }
+
+  plan
+}
+
+// The fault is a reversing path that no plan with these gaps isolates, if it cuts off its sections.
+pub spec fn needs_more_gaps(layout: Layout, gaps: Set<JointId>, fault: Fault) -> Bool {
+  match fault {
+    :missing_gap(_) => false
+    :short(path) | :unswitched(path) => every other: Plan {
+      if other.gaps == gaps and cuts_off_every_section(layout, other) {
+        not is_isolated(other, path)
+      }
+    }
+  }
+}
+
+fn section_per_block(layout: Layout, gaps: Set<JointId>) -> Plan {
+  claim never panics
+  claim identical(result.gaps, gaps) and cuts_off_every_section(layout, result)
+  claim is_finest(layout, result)
 
   var blocks = UnionFind.new()
   for id, joint in layout.joints {
+    invariant every done in 0..id {
+      gaps.has(done) or is_in_one_block(blocks, layout.joints[done])
+    }
+
+    invariant every other: Plan {
+      if other.gaps == gaps and cuts_off_every_section(layout, other) {
+        splits_no_block(other, blocks)
+      }
+    }
+
     if not gaps.has(id) { _ = blocks.union(joint.first.piece, joint.second.piece) }
   }
 
   var plan = Plan { gaps }
-  for piece, block in blocks.labels(layout.pieces.size) { plan.section_of[piece] = block }
-  if find_faults(layout, plan).is_empty() { drop_needless_sections(layout, edit plan) }
+  for piece, block in blocks.labels(layout.pieces.size) {
+    invariant every done in 0..piece { plan.section_of.get(done) == blocks.smallest_in_set(done) }
+
+    plan.section_of[piece] = block
+  }
+
   plan
 }
 

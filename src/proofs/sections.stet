@@ -1,5 +1,31 @@
 part of sections
 
+spec fn is_in_one_block(blocks: UnionFind, joint: Joint) -> Bool {
+  blocks.smallest_in_set(joint.first.piece) == blocks.smallest_in_set(joint.second.piece)
+}
+
+spec fn splits_no_block(plan: Plan, blocks: UnionFind) -> Bool {
+  every piece: PieceId {
+    plan.section_of.get(piece) == plan.section_of.get(blocks.smallest_in_set(piece))
+  }
+}
+
+// Wherever a plan with the same gaps has a border, and cuts off its sections, this one has one too.
+spec fn is_finest(layout: Layout, plan: Plan) -> Bool {
+  every other: Plan {
+    if other.gaps == plan.gaps and cuts_off_every_section(layout, other) {
+      has_no_new_border(layout, plan, other)
+    }
+  }
+}
+
+proof fn blocks_are_best(layout: Layout, plan: Plan) {
+  require is_finest(layout, plan), cuts_off_every_section(layout, plan)
+  claim every fault: Fault {
+    if is_real(layout, plan, fault) { needs_more_gaps(layout, plan.gaps, fault) }
+  }
+}
+
 spec fn is_wiring_of(layout: Layout, plan: Plan, wiring: Wiring) -> Bool {
   every polarity: List<Rail> {
     if polarity.size == layout.pieces.size {
