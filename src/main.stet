@@ -5,10 +5,11 @@ import system
 import ./checking { find_faults }
 import ./conflicts { find_conflicts }
 import ./layout { Layout }
-import ./plan { Plan }
+import ./plan { Plan, is_safe }
 import ./proposing { propose }
 import ./reading
 import ./report
+import ./reversing { Step, is_reversing }
 import ./sections { choose_sections }
 
 // Finds where a model railroad's track shorts itself by looping back.
@@ -53,6 +54,10 @@ fn run(command: Command) -> Answer {
 }
 
 fn list_conflicts(layout: Layout) -> Answer {
+  spec has_conflict = any path: List<Step> { is_reversing(layout, path) }
+
+  claim result.exit_code == if has_conflict { exit_shorts } else { exit_ok }
+
   found = find_conflicts(layout)
   Answer {
     text: report.conflicts(layout, found),
@@ -61,6 +66,9 @@ fn list_conflicts(layout: Layout) -> Answer {
 }
 
 fn propose_plan(layout: Layout) -> Answer {
+  claim succeeds == any plan: Plan { is_safe(layout, plan) }
+  claim if succeeds { result.exit_code == exit_ok }
+
   plan = propose(layout) catch e {
     fail Refusal { message: report.incurable(layout, e), exit_code: exit_shorts }
   }
@@ -69,6 +77,15 @@ fn propose_plan(layout: Layout) -> Answer {
 }
 
 fn check_plan(layout: Layout, written: Plan) -> Answer {
+  // A plan that names a section is judged as it's written, and gaps alone by the best sections.
+  spec passes = if written.section_of.is_empty() {
+    any plan: Plan { plan.gaps == written.gaps and is_safe(layout, plan) }
+  } else {
+    is_safe(layout, written)
+  }
+
+  claim result.exit_code == if passes { exit_ok } else { exit_shorts }
+
   names_sections = not written.section_of.is_empty()
   plan = if names_sections { written } else { choose_sections(layout, written.gaps) }
   faults = find_faults(layout, plan)

@@ -1,3 +1,6 @@
+import ./checking { find_faults }
+import ./conflicts { find_conflicts }
+import ./layout { End }
 import ./proposing { propose }
 import ./reading { read_plan }
 import ./samples { random_layout }
@@ -9,4 +12,41 @@ test "a printed proposal reads back as the same plan" {
     reread = read_plan(layout, proposal(layout, plan))
     expect reread.gaps == plan.gaps and reread.sections(layout) == plan.sections(layout)
   }
+}
+
+// The last line of every answer, worked out from the joints alone.
+fn open_ends_line(layout: Layout) -> Text {
+  joined = layout.joints.flat_map(joint => [joint.first, joint.second])
+  var names = List<Text>()
+  for id, piece in layout.pieces {
+    for number in 1..=piece.kind.end_count {
+      if not joined.has(End { piece: id, number }) { names.push("{piece.name}.{number}") }
+    }
+  }
+
+  if names.is_empty() { "" } else { "Nothing is joined to {names.join(", ")}.\n" }
+}
+
+test "an answer has a line for each conflict or fault, and then the open ends" {
+  var most_faults = 0
+  for seed in 0..500 {
+    layout = random_layout(seed, 16)
+    found = find_conflicts(layout)
+    if found.is_empty() { continue }
+
+    ending = open_ends_line(layout)
+    routes = found.map(conflict => {
+      names = conflict.path.map(step => "p{step.from}")
+      "{names.join(" > ")} > {names[0]}"
+    })
+
+    expect conflicts(layout, found) == routes.map(line => "Conflict: {line}\n").join("") + ending
+
+    faults = find_faults(layout, Plan {})
+    expect verdict(layout, Plan {}, faults)
+      == routes.map(line => "Short, with no gap on it: {line}\n").join("") + ending
+    most_faults = max(most_faults, faults.size)
+  }
+
+  expect most_faults > 3
 }
