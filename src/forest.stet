@@ -8,11 +8,10 @@ import ./reversing { Polarity, Step, agrees_at, is_path, is_reversing, is_step }
 pub type Forest {
   pub readonly is_live: List<Bool>,
   pub readonly polarity: Polarity,
-  places: List<Place?>,
+  roots: List<PieceId?>,  // A piece has none until a tree reaches it.
+  toward_root: List<Step?>,
+  depth: List<Int>,
 }
-
-// Where a piece is in its tree.
-data Place { root: PieceId, depth: Size = 0, toward_root: Step? = none }
 
 // The trees are made of live joints, and the two pieces of every live joint are in the same tree.
 pub spec fn Forest.spans(self, layout: Layout) -> Bool {
@@ -35,20 +34,22 @@ pub fn Forest.grow(layout: Layout, is_live: [Bool], is_preferred: [Bool]) -> For
   var forest = Forest {
     is_live,
     polarity: List.filled(count, Rail.a),
-    places: List.filled(count, none),
+    roots: List.filled(count, none),
+    toward_root: List.filled(count, none),
+    depth: List.filled(count, 0),
   }
 
   // Turnouts get to be roots first, so that each loop is told from a turnout, if it has one.
   pieces = List.filled_by(count, id => id)
-  roots = pieces.filter(id => layout.pieces[id].kind.has_branches()) + pieces
-  for at, root in roots {
+  starts = pieces.filter(id => layout.pieces[id].kind.has_branches()) + pieces
+  for at, root in starts {
     invariant forest.is_live == is_live and is_sound(forest, layout) and is_finished(forest, layout)
-    invariant every i in 0..at { root_of(forest, roots[i]) is not none }
+    invariant every i in 0..at { root_of(forest, starts[i]) is not none }
 
-    if forest.places[root] is none { forest.grow_tree(layout, is_preferred, root) }
+    if forest.roots[root] is none { forest.grow_tree(layout, is_preferred, root) }
   }
 
-  prove every piece in 0..count { roots[roots.size - count + piece] == piece }
+  prove every piece in 0..count { starts[starts.size - count + piece] == piece }
   forest
 }
 
@@ -66,10 +67,10 @@ fn Forest.grow_tree(edit self, layout: Layout, is_preferred: [Bool], root: Piece
   }
 
   var frontier = Frontier {}
-  @places[root] = Place { root }
+  @roots[root] = root
   frontier.add_steps_from(layout, @is_live, is_preferred, root)
   while frontier.next() is some(step) {
-    decreases (@places.count(place => place is none), frontier.size())
+    decreases (@roots.count(each => each is none), frontier.size())
     invariant is_sound(self, layout)
     invariant root_of(self, root) is not none
     invariant every piece in 0..layout.pieces.size {
@@ -78,7 +79,7 @@ fn Forest.grow_tree(edit self, layout: Layout, is_preferred: [Bool], root: Piece
 
     invariant is_frontier_of(self, layout, root, frontier)
 
-    if @places[step.to] is not none { continue }
+    if @roots[step.to] is not none { continue }
     @attach(layout, step)
     frontier.add_steps_from(layout, @is_live, is_preferred, step.to)
   }
@@ -98,15 +99,12 @@ fn Forest.attach(edit self, layout: Layout, step: Step) {
     piece == step.to or root_of(self, piece) == root_of(old self, piece)
   }
 
-  claim @places.count(place => place is none) < (old @places).count(place => place is none)
+  claim @roots.count(each => each is none) < (old @roots).count(each => each is none)
 
-  parent = @place(step.from)
   @polarity[step.to] = layout.joints[step.joint].rail_across(@polarity[step.from])
-  @places[step.to] = Place { ..parent, depth: parent.depth + 1, toward_root: step.backward() }
-}
-
-fn Forest.place(self, piece: PieceId) -> Place {
-  @places[piece] else panic("the piece is in a tree")
+  @roots[step.to] = @roots[step.from]
+  @toward_root[step.to] = step.backward()
+  @depth[step.to] = @depth[step.from] + 1
 }
 
 // The steps that a growing tree has yet to try.
@@ -157,8 +155,7 @@ pub fn Forest.has_joint(self, layout: Layout, id: JointId) -> Bool {
   claim never panics
 
   joint = layout.joints[id]
-  @place(joint.first.piece).toward_root?.joint == id
-    or @place(joint.second.piece).toward_root?.joint == id
+  @toward_root[joint.first.piece]?.joint == id or @toward_root[joint.second.piece]?.joint == id
 }
 
 // The closed path that a joint makes with the tree that has both of its pieces. It begins at the
@@ -181,15 +178,15 @@ pub fn Forest.loop_through(self, layout: Layout, id: JointId) -> List<Step> {
   prove is_live_step(layout, @is_live, across)
   prove is_well_placed(self, layout, near) and is_well_placed(self, layout, far)
   while near != far {
-    decreases depth_of(self, near) + depth_of(self, far)
+    decreases @depth[near] + @depth[far]
     invariant root_of(self, near) is not none and root_of(self, near) == root_of(self, far)
-    invariant way_out.size + depth_of(self, near) < layout.pieces.size
-    invariant way_back.size + depth_of(self, far) < layout.pieces.size
+    invariant way_out.size + @depth[near] < layout.pieces.size
+    invariant way_back.size + @depth[far] < layout.pieces.size
     invariant is_tree_walk(self, layout, near, way_out.reversed(), across.from)
     invariant is_tree_walk(self, layout, across.to, way_back, far)
 
     prove is_well_placed(self, layout, near) and is_well_placed(self, layout, far)
-    if @place(near).depth >= @place(far).depth {
+    if @depth[near] >= @depth[far] {
       step = @climb(near)
       way_out.push(step.backward())
       near = step.to
@@ -206,7 +203,7 @@ pub fn Forest.loop_through(self, layout: Layout, id: JointId) -> List<Step> {
 }
 
 fn Forest.climb(self, piece: PieceId) -> Step {
-  @place(piece).toward_root else panic("a joint's two pieces are in the same tree")
+  @toward_root[piece] else panic("a joint's two pieces are in the same tree")
 }
 
 pub fn steps_from(layout: Layout, piece: PieceId) -> List<Step> {

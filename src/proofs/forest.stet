@@ -1,11 +1,7 @@
 part of forest
 
 spec fn root_of(forest: Forest, piece: Int) -> PieceId? {
-  if forest.places.get(piece) is some(some(place)) { place.root } else { none }
-}
-
-spec fn depth_of(forest: Forest, piece: Int) -> Int {
-  if forest.places.get(piece) is some(some(place)) { place.depth } else { 0 }
+  if 0 <= piece < forest.roots.size { forest.roots[piece] } else { none }
 }
 
 spec fn is_live_step(layout: Layout, is_live: [Bool], step: Step) -> Bool {
@@ -15,22 +11,26 @@ spec fn is_live_step(layout: Layout, is_live: [Bool], step: Step) -> Bool {
 // What has grown so far is a set of trees.
 spec fn is_sound(forest: Forest, layout: Layout) -> Bool {
   forest.polarity.size == layout.pieces.size
-    and forest.places.size == layout.pieces.size
+    and forest.roots.size == layout.pieces.size
+    and forest.toward_root.size == layout.pieces.size
+    and forest.depth.size == layout.pieces.size
     and forest.is_live.size == layout.joints.size
     and every piece in 0..layout.pieces.size { is_well_placed(forest, layout, piece) }
 }
 
 // The piece is a root, or else it's one live step deeper than its parent, and agrees with it.
 spec fn is_well_placed(forest: Forest, layout: Layout, piece: Int) -> Bool {
-  some(some(place)) = forest.places.get(piece) else return true
-  step = place.toward_root else return place.root == piece and place.depth == 0
-  some(some(parent)) = forest.places.get(step.to) else return false
+  depth = forest.depth.get(piece) else return false
+  some(some(step)) = forest.toward_root.get(piece)
+    else return depth == 0 and (root_of(forest, piece) else piece) == piece
+
   step.from == piece
     and is_live_step(layout, forest.is_live, step)
     and agrees_at(layout, forest.polarity, step.joint)
-    and place.root == parent.root
-    and place.depth == parent.depth + 1
-    and place.depth < forest.places.count(each => each is not none)
+    and root_of(forest, piece) is not none
+    and root_of(forest, piece) == root_of(forest, step.to)
+    and forest.depth.get(step.to) == depth - 1
+    and 0 < depth < forest.roots.count(each => each is not none)
 }
 
 // No live joint leads out of a tree.
