@@ -34,11 +34,17 @@ pub fn find_faults(layout: Layout, plan: Plan) -> List<Fault> {
   for id in 0..layout.joints.size {
     invariant every fault in faults { is_real(layout, plan, fault) }
 
+    // Without this and the next loop's last invariant, the proof is only sometimes found.
+    invariant if faults.is_empty() {
+      every done in 0..id { is_live[done] or plan.gaps.has(done) }
+    }
+
     if not is_live[id] and not plan.gaps.has(id) { faults.push(:missing_gap(id)) }
   }
 
-  for conflict in found.conflicts {
+  for at, conflict in found.conflicts {
     invariant every fault in faults { is_real(layout, plan, fault) }
+    invariant if faults.is_empty() { at == 0 and cuts_off_every_section(layout, plan) }
 
     crosses_gap = conflict.path.any(step => plan.gaps.has(step.joint))
     faults.push(if crosses_gap { :unswitched(conflict.path) } else { :short(conflict.path) })
