@@ -40,7 +40,6 @@ pub fn find_conflicts(layout: Layout) -> List<Conflict> {
     reversing.every_polarity_clashes(layout, found.polarity, path)
   }
 
-  prove clashes_just_at(layout, found.polarity, found.conflicts.map(conflict => conflict.joint))
   found.conflicts
 }
 

@@ -43,13 +43,14 @@ pub fn Forest.grow(layout: Layout, is_live: [Bool], is_preferred: [Bool]) -> For
   pieces = List.filled_by(count, id => id)
   starts = pieces.filter(id => layout.pieces[id].kind.has_branches()) + pieces
   for at, root in starts {
+    // Each tree is finished before the next begins, so a live joint never leads from one to
+    // another.
     invariant forest.is_live == is_live and is_sound(forest, layout) and is_finished(forest, layout)
     invariant every i in 0..at { root_of(forest, starts[i]) is not none }
 
     if forest.roots[root] is none { forest.grow_tree(layout, is_preferred, root) }
   }
 
-  prove every piece in 0..count { starts[starts.size - count + piece] == piece }
   forest
 }
 
@@ -175,8 +176,6 @@ pub fn Forest.loop_through(self, layout: Layout, id: JointId) -> List<Step> {
   across = Step { joint: id, from: joint.first.piece, to: joint.second.piece }
   var way_out = List<Step>(), way_back = List<Step>()
   var near = across.from, far = across.to
-  prove is_live_step(layout, @is_live, across)
-  prove is_well_placed(self, layout, near) and is_well_placed(self, layout, far)
   while near != far {
     decreases @depth[near] + @depth[far]
     invariant root_of(self, near) is not none and root_of(self, near) == root_of(self, far)

@@ -102,13 +102,7 @@ fn carve_out(edit plan: Plan, source: SectionId?, pieces: [PieceId], section: Se
       == if pieces.has(piece) and before == source { section } else { before }
   }
 
-  for at, piece in pieces {
-    invariant every other: PieceId {
-      before = (old plan).section_of.get(other)
-      plan.section_of.get(other)
-        == if pieces[..at].has(other) and before == source { section } else { before }
-    }
-
+  for piece in pieces {
     if plan.section_of.get(piece) == source { plan.section_of[piece] = section }
   }
 }

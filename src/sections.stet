@@ -158,21 +158,13 @@ fn connect_exits(layout: Layout, edit wiring: Wiring, exits: [Step]) {
   claim never panics
   claim has_connected(layout, old wiring, exits, wiring)
 
-  for at, exit in exits {
-    invariant has_connected(layout, old wiring, exits[..at], wiring)
-
-    wiring.connect(layout.joints[exit.joint])
-  }
+  for exit in exits { wiring.connect(layout.joints[exit.joint]) }
 }
 
 fn return_to_main(edit plan: Plan, pieces: [PieceId]) {
   claim identical(plan.gaps, old plan.gaps) and has_dropped(old plan, pieces, plan)
 
-  for at, piece in pieces {
-    invariant has_dropped(old plan, pieces[..at], plan)
-
-    plan.section_of.swap_remove(piece)
-  }
+  for piece in pieces { plan.section_of.swap_remove(piece) }
 }
 
 fn turnout_count(layout: Layout, pieces: [PieceId]) -> Int {

@@ -117,7 +117,6 @@ proof fn clash_closes_reversal(
   }
 
   path = way_out + [across] + way_back
-  prove is_path(layout, path)
   if not agrees_at(layout, forest.polarity, across.joint) {
     reversing.one_clash_flips_sign(layout, forest.polarity, path, way_out.size, path.size)
   }

@@ -134,7 +134,6 @@ proof fn just_exits_stop_being_borders(
   claim suits(layout, new_plan, polarity)
     == (suits(layout, plan, polarity) and agrees_at_all(layout, polarity, exits))
 
-  prove has_no_new_border(layout, plan, new_plan)
   prove every exit in exits { not new_plan.is_border(layout.joints[exit.joint]) }
   prove every id, joint in layout.joints {
     across = Step { joint: id, from: joint.first.piece, to: joint.second.piece }
