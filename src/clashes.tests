@@ -16,3 +16,14 @@ test "the closed joints are live and cause no short, and each other live joint w
     }
   }
 }
+
+test "clashes are moved until no move is left" {
+  for seed in 0..1000 {
+    layout = random_layout(seed, 60)
+    runs = Runs.of(layout)
+    run_lengths = layout.joints.map(joint => runs.ending_at(layout, joint).size)
+    is_live = layout.joints.map(_ => true)
+    var is_closed = choose_closed_joints(layout, is_live)
+    expect not move_clashes(layout, is_live, run_lengths, edit is_closed)
+  }
+}

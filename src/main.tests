@@ -139,6 +139,7 @@ test "bad input is refused with its place" with scenarios {
     expect run_command("check oval typo") == refused("typo:1: a line here can't begin with 'track'")
     expect run_command("check - -")
       == refused("the layout and the plan can't both be standard input")
+    expect not run_command("conflicts -", input: "\u{1b}[2J").stderr.contains("\u{1b}")
     expect run_command("conflicts").exit_code == 2
     expect run_command("--help").stdout.contains("usage")
   })

@@ -86,6 +86,16 @@ test "a gap is named by either end of its joint, and each section by its pieces"
     == Plan { gaps: Set.of([0, 1]), section_of: Map.of_pairs([(3, 1), (2, 2), (7, 2)]) }
 }
 
+test "a line can list any number of gaps" {
+  plan = read_plan(wye(), "gap main.1 main.2 west.3 apex.2 east.3 east-leg1.2 apex.3 apex.1 stop.1")
+  expect plan.gaps == Set.of(wye().joint_ids())
+}
+
+test "a name can have an underscore, and its case matters" {
+  expect read_layout("track up_1 Up_1\njoin Up_1.1 up_1.1 A-A").joints[0].first.piece == 1
+  expect plan_error("section Main") == "1: there's no piece named 'Main'"
+}
+
 test "a mistake in a plan is reported with its line" {
   expect plan_error("") == "accepted"
   expect plan_error("track a") == "1: a line here can't begin with 'track'"

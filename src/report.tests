@@ -1,9 +1,10 @@
+import random
 import ./checking { find_faults }
 import ./conflicts { find_conflicts }
 import ./layout { End }
 import ./proposing { propose }
 import ./reading { read_plan }
-import ./samples { random_layout }
+import ./samples { is_safe_by_model, random_layout, section_names }
 
 test "a printed proposal reads back as the same plan" {
   for seed in 0..500 {
@@ -49,4 +50,29 @@ test "an answer has a line for each conflict or fault, and then the open ends" {
   }
 
   expect most_faults > 3
+}
+
+test "a verdict says that a plan is safe just if it is, and then lists its sections in full" {
+  var passed = 0
+  for seed in 0..1000 {
+    layout = random_layout(seed, 12)
+    var rng = random.new(-seed), plan = Plan {}
+    for piece in 0..layout.pieces.size {
+      if rng.chance(0.7) { plan.section_of[piece] = rng.below(2) }
+    }
+
+    plan.gaps = Set.of(layout.joint_ids().filter(_ => rng.chance(0.8)))
+    faults = find_faults(layout, plan)
+    text = verdict(layout, plan, faults)
+    if is_safe_by_model(layout, plan) {
+      switches = section_names(layout, plan).map(names => "Switch the polarity of: {names}\n")
+      expect text == "The plan is safe.\n{switches.join("")}{open_ends_line(layout)}"
+      passed += 1
+    } else {
+      expect not text.contains("safe")
+      expect text.count("\n") == faults.size + open_ends_line(layout).count("\n")
+    }
+  }
+
+  expect 200 < passed < 800
 }

@@ -16,6 +16,26 @@ test "only the blocks that need a switch become sections" {
   expect chosen(wye(), "apex.2 apex.3") == ["apex tail stop"]
 }
 
+test "the block with the most turnouts stays on the main track, and then the one with most pieces" {
+  (kind, sections) = each(("turnout", "a b"), ("three_way", "a b"), ("slip", "a b"), ("track", "x"))
+  ring = read_layout("{kind} x\ntrack a b\njoin x.1 a.1 A-A\njoin a.2 b.1 A-A\njoin b.2 x.2 A-B")
+  expect chosen(ring, "x.1 x.2") == [sections]
+}
+
+test "a buffer doesn't count as a turnout" {
+  layout = read_layout("""
+    turnout short long
+    buffer stop
+    track a b
+    join short.1 stop.1 A-A
+    join long.1  a.1    A-A
+    join a.2     b.1    A-A
+    join short.2 long.2 A-A
+    join short.3 long.3 A-B
+    """)
+  expect chosen(layout, "short.2 short.3") == ["short stop"]
+}
+
 test "one gap in a loop isn't enough, though it stops the dead short" {
   expect chosen(balloon(), "bend.1") is none
   expect chosen(balloon(), "bend.1 stem.1") is none
