@@ -2,8 +2,8 @@ import random
 import ./layout { End }
 import ./reading { read_layout }
 import ./samples {
-  balloon, dogbone, is_safe_by_model, needs_every_section, oval, random_layout, section_names,
-  shorts, staging, wye,
+  add_run, balloon, dogbone, is_safe_by_model, needs_every_section, oval, random_layout,
+  section_names, shorts, staging, wye,
 }
 
 fn proposed(layout: Layout) -> List<Text> { section_names(layout, propose(layout)) }
@@ -61,18 +61,6 @@ test "if one run would cure the whole layout, the longest such run is the only s
 
 test "a dogbone's two ends are isolated, since its crossover has no track to spare" {
   expect proposed(dogbone()) == ["west1 west2 west3", "east1 east2 east3"]
-}
-
-// Joins two ends by a run of plain track. Only its last joint may be crossed.
-fn add_run(edit layout: Layout, from: End, to: End, length: Int, is_crossed: Bool) {
-  var end = from
-  for _ in 0..length {
-    piece = layout.add_piece("p{layout.pieces.size}", :track)
-    layout.join(end, :a, End { piece, number: 1 }, :a)
-    end = End { piece, number: 2 }
-  }
-
-  layout.join(end, :a, to, if is_crossed { :b } else { :a })
 }
 
 test "a dogbone takes two sections, however many crossovers it has, and however long they are" {

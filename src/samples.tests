@@ -37,6 +37,18 @@ pub fn random_layout(seed: Int, max_pieces: Int) -> Layout {
   layout
 }
 
+// Joins two ends by a run of plain track. Only its last joint may be crossed.
+pub fn add_run(edit layout: Layout, from: End, to: End, length: Int, is_crossed: Bool) {
+  var end = from
+  for _ in 0..length {
+    piece = layout.add_piece("p{layout.pieces.size}", :track)
+    layout.join(end, :a, End { piece, number: 1 }, :a)
+    end = End { piece, number: 2 }
+  }
+
+  layout.join(end, :a, to, if is_crossed { :b } else { :a })
+}
+
 // Whether current that's fed to some piece's rail A reaches its rail B, over these joints alone.
 pub fn shorts(layout: Layout, conducts: fn(JointId) -> Bool) -> Bool {
   for piece in 0..layout.pieces.size {
