@@ -29,9 +29,11 @@
   it. It's allowed, as for block detection.
 - If a plan names any section, it's taken to name them all.
 - When `check` chooses the sections, the blocks with the most turnouts, and then the most pieces,
-  stay on the main track if they can.
+  stay on the main track if they can. If no choice is safe, it blames only the reversing paths that
+  need more gaps.
 - An end may be left open. Every answer lists those ends, since a forgotten joint can hide a conflict.
+  A refusal, such as of a layout that can't be cured, is just its one line on standard error.
 - A name has letters, digits, `_` and `-`, and its case matters. A layout's lines may be in any order.
 - A line ends with LF, CR LF or CR.
-- There's no limit on a layout's size. 20,000 pieces take under a second. The time grows with the
+- A layout may have up to 2^31 pieces. 20,000 take under a second. The time grows with the
   square of the size if thousands of crossovers share one long loop, to about 15 s for 100,000.
