@@ -56,7 +56,7 @@ fn run(command: Command) -> Answer {
 fn list_conflicts(layout: Layout) -> Answer {
   spec has_conflict = any path: List<Step> { is_reversing(layout, path) }
 
-  claim result.exit_code == if has_conflict { exit_shorts } else { exit_ok }
+  claim result.exit_code == if has_conflict { 1 } else { 0 }
 
   found = find_conflicts(layout)
   Answer {
@@ -67,7 +67,7 @@ fn list_conflicts(layout: Layout) -> Answer {
 
 fn propose_plan(layout: Layout) -> Answer {
   claim succeeds == any plan: Plan { is_safe(layout, plan) }
-  claim if succeeds { result.exit_code == exit_ok }
+  claim if succeeds { result.exit_code == 0 }
 
   plan = propose(layout) catch e {
     fail Refusal { message: report.incurable(layout, e), exit_code: exit_shorts }
@@ -84,7 +84,7 @@ fn check_plan(layout: Layout, written: Plan) -> Answer {
     is_safe(layout, written)
   }
 
-  claim result.exit_code == if passes { exit_ok } else { exit_shorts }
+  claim result.exit_code == if passes { 0 } else { 1 }
 
   names_sections = not written.section_of.is_empty()
   plan = if names_sections { written } else { choose_sections(layout, written.gaps) }
