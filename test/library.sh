@@ -15,3 +15,50 @@ expect_output() {
 
 # The example in README.md, as it's written there.
 sed -n '/^## The library/,/^|/s/^    //p' "$library/README.md" | expect_output 'Cut joints [0, 1]'
+
+# Every call that README.md lists, and every type that a caller needs to read its answer or failure.
+expect_output 'fork
+2 meets 3
+1: expected gap END...
+unswitched
+sections: 1, faults: 0
+taken
+no end 4' <<'END'
+import rail/polarity {
+  BadLine, Conflict, End, Fault, Incurable, JoinError, Joint, JointId, Kind, Layout, NameTaken,
+  Piece, PieceId, Plan, Problem, Rail, SectionId, Step, choose_sections, find_conflicts,
+  find_faults, propose, read_layout, read_plan,
+}
+
+fn main() {
+  shorted: Layout = read_layout("turnout fork\njoin fork.2 fork.3 A-B")
+  conflict: Conflict = find_conflicts(shorted)[0]
+  step: Step = conflict.path[0]
+  piece: Piece = shorted.pieces[step.from]
+  Console.print(piece.name)
+
+  _ = propose(shorted) catch Incurable(error) {
+    joint: Joint = shorted.joints[error.joint]
+    Console.print("{joint.first.number} meets {joint.second.number}")
+  }
+
+  _ = read_plan(shorted, "gap") catch BadLine(error) {
+    problem: Problem = error.problem
+    Console.print("{error.line_number}: {problem.message()}")
+  }
+
+  var ring = read_layout("track a b\njoin a.1 b.1 A-A\njoin a.2 b.2 A-B")
+  gaps: Set<JointId> = read_plan(ring, "gap a.1 a.2").gaps
+  fault: Fault = find_faults(ring, Plan { gaps, section_of: Map<PieceId, SectionId>() })[0]
+  if fault is :unswitched(_) { Console.print("unswitched") }
+
+  plan = choose_sections(ring, gaps)
+  Console.print("sections: {plan.sections(ring).size}, faults: {find_faults(ring, plan).size}")
+
+  _ = ring.add_piece("a", Kind.track) catch NameTaken(_) { Console.print("taken") }
+  end = End { piece: 0, number: 4 }
+  _ = ring.join(end, Rail.a, end, Rail.b) catch JoinError(error) {
+    if error is :no_such_end(bad) { Console.print("no end {bad.number}") }
+  }
+}
+END
