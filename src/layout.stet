@@ -83,7 +83,7 @@ pub fn Layout.new() -> Layout {
   Layout {}
 }
 
-pub fn Layout.add_piece(edit self, name: Str, kind: Kind) -> ignorable PieceId {
+pub fn Layout.add_piece(edit self, name: Str, kind: Kind) -> ignorable PieceId fails NameTaken {
   claim fails == any piece in old @pieces { piece.name == name }
   claim if fails {
     identical(self, old self)
@@ -109,7 +109,7 @@ pub fn Layout.join(
   first_rail: Rail,
   second: End,
   second_rail: Rail,
-) -> ignorable JointId {
+) -> ignorable JointId fails JoinError {
   claim succeeds == (is_open(old self, first) and is_open(old self, second) and first != second)
   claim if fails { identical(self, old self) }
 

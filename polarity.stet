@@ -1,0 +1,78 @@
+// The library, as other projects see it. README.md describes it.
+//
+// Each call claims to give the same answer as the one in src/, where the rules are proved.
+pub module
+
+import ./src/checking
+import ./src/conflicts
+import ./src/layout as layouts
+import ./src/plan as plans
+import ./src/proposing
+import ./src/reading
+import ./src/reversing
+import ./src/sections
+
+pub type Layout = layouts.Layout
+pub type Piece = layouts.Piece
+pub type PieceId = layouts.PieceId
+pub type Kind = layouts.Kind
+pub type End = layouts.End
+pub type Rail = layouts.Rail
+pub type Joint = layouts.Joint
+pub type JointId = layouts.JointId
+pub type NameTaken = layouts.NameTaken
+pub type JoinError = layouts.JoinError
+
+pub type Plan = plans.Plan
+pub type SectionId = plans.SectionId
+
+pub type Step = reversing.Step
+pub type Conflict = conflicts.Conflict
+pub type Fault = checking.Fault
+pub type Incurable = proposing.Incurable
+
+pub type BadLine = reading.BadLine
+pub type Problem = reading.Problem
+
+pub fn read_layout(text: Str) -> Layout fails BadLine { reading.read_layout(text) }
+
+pub fn read_plan(layout: Layout, text: Str) -> Plan fails BadLine {
+  reading.read_plan(layout, text)
+}
+
+// Finds paths that lead from one rail to the other. It's empty just if nothing shorts.
+pub fn find_conflicts(layout: Layout) -> List<Conflict> {
+  claim never panics
+  claim terminates
+  claim result == conflicts.find_conflicts(layout)
+
+  conflicts.find_conflicts(layout)
+}
+
+// Proposes sections to isolate, and their gaps. It fails just if no plan would be safe.
+pub fn propose(layout: Layout) -> Plan fails Incurable {
+  claim never panics
+  claim terminates
+  claim succeeds == any plan: Plan { plans.is_safe(layout, plan) }
+  claim if succeeds { result == proposing.propose(layout) }
+
+  proposing.propose(layout)
+}
+
+// Finds what's wrong with a plan, as it's written. It's empty just if the plan is safe.
+pub fn find_faults(layout: Layout, plan: Plan) -> List<Fault> {
+  claim never panics
+  claim terminates
+  claim result == checking.find_faults(layout, plan)
+
+  checking.find_faults(layout, plan)
+}
+
+// Makes a plan of gaps alone, for `find_faults` to check. It's safe if any with these gaps is.
+pub fn choose_sections(layout: Layout, gaps: Set<JointId>) -> Plan {
+  claim never panics
+  claim terminates
+  claim result == sections.choose_sections(layout, gaps)
+
+  sections.choose_sections(layout, gaps)
+}
