@@ -19,7 +19,7 @@ test "reads pieces and joints in any order, among comments and blank lines" {
 }
 
 test "a comment stops at the end of its line, however lines end" {
-  newline = each("\n", "\r\n", "\r")
+  newline = each("\n", "\r\n", "\r", "\u{2028}")
   text = ["# A balloon.", "turnout t", "join t.2 t.3 A-B", ""].join(newline)
   expect read_layout(text).joints.size == 1
   expect layout_error("{text}bridge a") == "4: a line here can't begin with 'bridge'"
