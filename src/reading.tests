@@ -25,6 +25,18 @@ test "a comment stops at the end of its line, however lines end" {
   expect layout_error("{text}bridge a") == "4: a line here can't begin with 'bridge'"
 }
 
+// White space that doesn't just move along the line may be shown as a new line.
+fn may_begin_a_line(c: Char) -> Bool {
+  c.is_space() and c != '\t' and unicode.category(c) != :space_separator
+}
+
+test "a comment hides all that looks like the rest of its line, and nothing else" {
+  // All of Unicode's white space is in its first plane.
+  chars = List.filled_by(0x10000, code => code).filter_map(code => Char.of(u32(code)))
+  end_a_comment = chars.filter(c => read_layout("# note{c}track a").pieces.size == 1)
+  expect end_a_comment == chars.filter(may_begin_a_line)
+}
+
 test "a joint is crossed if its two rails have different letters" {
   (rails, is_crossed) = each(("A-A", false), ("B-B", false), ("A-B", true), ("B-A", true))
   expect read_layout("track a b\njoin a.1 b.1 {rails}").joints[0].is_crossed == is_crossed
