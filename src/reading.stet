@@ -58,10 +58,15 @@ pub fn read_plan(layout: Layout, text: Str) -> Plan {
   plan
 }
 
+// All that an editor may show as a new line, besides LF. If one were missing, a comment would hide
+// the track that follows it. CR LF comes first, so that it counts as one.
+const line_breaks: List<Text> = ["\r\n", "\r", "\u{b}", "\u{c}", "\u{85}", "\u{2028}", "\u{2029}"]
+
 // Passes on each line's first word and its other words, and adds the line's number to a Problem.
 fn for_each_statement(text: Str, handle: fn(Str, [Str]) fails Problem) {
-  // A lone CR ends a line too. Otherwise a comment would hide all of the track that follows it.
-  plain = text.trim_prefix("\u{feff}").replace("\r\n", "\n").replace("\r", "\n")
+  var plain = copy text.trim_prefix("\u{feff}")
+  for line_break in line_breaks { plain = plain.replace(line_break, "\n") }
+
   for index, line in plain.lines() {
     (statement, _comment) = line.cut('#')
     words = statement.words().list()
