@@ -108,6 +108,11 @@ test "a name can have an underscore, and its case matters" {
   expect plan_error("section Main") == "1: there's no piece named 'Main'"
 }
 
+test "a name can be written with accents, vowel signs and digits, in any script" {
+  name = each("Su\u{308}d", "स्टेशन", "ที่จอด", "線路１")
+  expect layout_error("track {name}\njoin {name}.1 {name}.2 A-A") == "accepted"
+}
+
 test "a mistake in a plan is reported with its line" {
   expect plan_error("") == "accepted"
   expect plan_error("track a") == "1: a line here can't begin with 'track'"
