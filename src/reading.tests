@@ -25,14 +25,18 @@ test "a comment stops at the end of its line, however lines end" {
   expect layout_error("{text}bridge a") == "4: a line here can't begin with 'bridge'"
 }
 
+// This has all of Unicode's white space, and nearly all of the scripts that are in use.
+fn first_plane() -> List<Char> {
+  List.filled_by(0x10000, code => code).filter_map(code => Char.of(u32(code)))
+}
+
 // White space that doesn't just move along the line may be shown as a new line.
 fn may_begin_a_line(c: Char) -> Bool {
   c.is_space() and c != '\t' and unicode.category(c) != :space_separator
 }
 
 test "a comment hides all that looks like the rest of its line, and nothing else" {
-  // All of Unicode's white space is in its first plane.
-  chars = List.filled_by(0x10000, code => code).filter_map(code => Char.of(u32(code)))
+  chars = first_plane()
   end_a_comment = chars.filter(c => read_layout("# note{c}track a").pieces.size == 1)
   expect end_a_comment == chars.filter(may_begin_a_line)
 }
@@ -111,6 +115,23 @@ test "a name can have an underscore, and its case matters" {
 test "a name can be written with accents, vowel signs and digits, in any script" {
   name = each("Su\u{308}d", "स्टेशन", "ที่จอด", "線路１")
   expect layout_error("track {name}\njoin {name}.1 {name}.2 A-A") == "accepted"
+}
+
+test "any letter or digit makes a name, however its accents are stored" {
+  refused = first_plane().filter(c => {
+    (unicode.is_letter(c) or unicode.digit_value(c) is not none)
+      and [unicode.nfc("{c}"), unicode.nfd("{c}")].any(name => not is_name(name))
+  })
+
+  expect refused.size == 0
+}
+
+test "a name has no spaces, control characters or symbols, and no punctuation but _ and -" {
+  odd = first_plane().filter(c => {
+    c.is_space() or not unicode.is_printable(c) or unicode.is_punctuation_or_symbol(c)
+  })
+
+  expect odd.filter(c => is_name("a{c}")) == ['-', '_']
 }
 
 test "a mistake in a plan is reported with its line" {
