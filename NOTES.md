@@ -33,7 +33,9 @@
   need more gaps.
 - An end may be left open. Every answer lists those ends, since a forgotten joint can hide a conflict.
   A refusal, such as of a layout that can't be cured, is just its one line on standard error.
-- A name has letters, digits, `_` and `-`, and its case matters. A layout's lines may be in any order.
+- A name has letters and digits of any script, with their accents and vowel signs, and `_` and `-`.
+  It has to be typed the same way each time, in its case and in how its accents are stored.
+- A layout's lines may be in any order.
 - A line ends with LF, CR LF, CR, or any other of Unicode's line breaks: VT, FF, NEL, U+2028, U+2029.
 - A layout may have up to 2^31 pieces. 20,000 take under a second. The time grows with the
   square of the size if thousands of crossovers share one long loop, to about 15 s for 100,000.

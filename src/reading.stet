@@ -87,8 +87,13 @@ fn read_pieces(edit layout: Layout, keyword: Str, names: [Str]) {
 }
 
 fn is_name(word: Str) -> Bool {
-  word.char_list().all(c => unicode.is_letter(c) or c is '0'..='9' | '_' | '-')
+  chars = word.char_list()
+  chars.all(c => unicode.is_letter(c) or unicode.is_digit(c) or is_mark(c) or c is '_' | '-')
+    and not (chars.first() is some(first) and is_mark(first))
 }
+
+// An accent or a vowel sign, which is part of the letter before it.
+fn is_mark(c: Char) -> Bool { unicode.category(c) is :nonspacing_mark | :spacing_mark }
 
 fn read_joint(edit layout: Layout, words: [Str]) {
   [first_word, second_word, rails] = words else fail Problem.expected("join END END RAIL-RAIL")

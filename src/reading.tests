@@ -117,6 +117,8 @@ test "a name can be written with accents, vowel signs and digits, in any script"
   expect layout_error("track {name}\njoin {name}.1 {name}.2 A-A") == "accepted"
 }
 
+test "a name can't begin with an accent" { expect not is_name("\u{308}u") }
+
 test "any letter or digit makes a name, however its accents are stored" {
   refused = first_plane().filter(c => {
     (unicode.is_letter(c) or unicode.digit_value(c) is not none)
