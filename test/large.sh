@@ -1,5 +1,5 @@
 #!/bin/sh
-# Runs each command on layouts of about 20,000 pieces, which is far more than any basement holds.
+# Runs the commands on layouts of 20,000 pieces or more, which is far more than any basement holds.
 set -eu
 
 # A main line with a branch to a balloon loop at each turnout.
@@ -34,6 +34,23 @@ awk 'BEGIN {
   print "join north" i - 1 ".2 south" i - 1 ".2 A-A"
 }' > dogbone
 
+# Two tracks side by side, where every other link between them reverses. Each loop is short, so this
+# takes under a second. It takes a minute if the rounds of moves mend just one loop each.
+awk 'BEGIN {
+  for (i = 0; i < 12000; i++) {
+    print "turnout up" i, "down" i
+    print "track north" i, "south" i, "link" i
+    print "join up" i ".2 north" i ".1 A-A"
+    print "join down" i ".2 south" i ".1 A-A"
+    if (i > 0) print "join north" i - 1 ".2 up" i ".1 A-A"
+    if (i > 0) print "join south" i - 1 ".2 down" i ".1 A-A"
+  }
+  for (i = 0; i < 12000; i++) {
+    print "join up" i ".3 link" i ".1 A-A"
+    print "join link" i ".2 down" i ".3", i % 2 ? "A-B" : "A-A"
+  }
+}' > ladder
+
 expect_count() {
   count=$(grep -c "$2" "$1" || true)
   [ "$count" = "$3" ] || { echo "expected $3 lines with '$2' in $1, but got $count"; exit 1; }
@@ -57,3 +74,6 @@ try_layout() {
 
 try_layout balloons 7000
 try_layout dogbone 2
+
+timeout 15 "$PROGRAM" propose ladder > ladder.plan || { echo "the ladder took too long"; exit 1; }
+expect_count ladder.plan '^section' 6000
