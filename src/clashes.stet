@@ -72,9 +72,10 @@ fn cost(live: [JointId], run_lengths: [Int], is_closed: [Bool]) -> (Size, i128) 
 // of one side moves every clash between them onto that joint. So a loop with ten sidings can have
 // one conflict in place of ten.
 //
-// Each clash votes for the best bottleneck on its path, and one is used if all of the clashes that
-// pass over it agree. That keeps one round's moves apart. Returns whether anything moved, which
-// leaves fewer clashes, or else as many on longer runs.
+// Each clash votes for the best bottleneck on its path, and the bottlenecks are used from the best
+// down. A move spoils the others on its clashes' paths, and their voters choose again. So a round
+// makes all of the moves that are apart. Returns whether anything moved, which leaves fewer
+// clashes, or else as many on longer runs.
 fn move_clashes(
   layout: Layout,
   is_live: [Bool],
@@ -92,35 +93,76 @@ fn move_clashes(
   if clashes.is_empty() { return false }
 
   trees = Forest.grow(layout, is_live, is_closed)
-  is_bottleneck = find_bottlenecks(layout, trees, is_closed)
   clashes_over = count_loops_over(layout, trees, clashes)
+  ranks = layout.joint_ids()
+    .map(id => Rank { clashes: clashes_over[id], run_length: run_lengths[id], id })
+  var is_usable = find_bottlenecks(layout, trees, is_closed)
+  var voters = Map<JointId, List<JointId>>(), has_moved = false
+  vote(layout, trees, ranks, is_usable, clashes, edit voters)
 
-  var voters = Map<JointId, List<JointId>>()
-  for clash in clashes {
-    invariant are_joints(layout, voters)
+  bottlenecks = layout.joint_ids().filter(id => is_usable[id]).sorted_by(id => ranks[id])
+  for bottleneck in reverse bottlenecks {
+    invariant are_all_live(trees, voters)
 
-    candidates = trees.loop_through(layout, clash)
-      .map(step => step.joint)
-      .filter(id => is_bottleneck[id] and run_lengths[id] > 0)
-    best = candidates.max_by(id => (clashes_over[id], run_lengths[id], id)) else continue
-    if (clashes_over[best], run_lengths[best]) > (1, run_lengths[clash]) {
-      voters.get_or_insert(best, []).push(clash)
+    its_voters = voters.swap_remove(bottleneck) else continue
+    if not is_usable[bottleneck] {
+      vote(layout, trees, ranks, is_usable, its_voters, edit voters)
+      continue
+    }
+
+    has_moved = true
+    is_closed[bottleneck] = false
+    for clash in its_voters {
+      is_closed[clash] = true
+      for step in trees.loop_through(layout, clash) { is_usable[step.joint] = false }
     }
   }
 
-  voters.retain((bottleneck, moved) => moved.size == clashes_over[bottleneck])
-  for bottleneck, moved in voters {
-    is_closed[bottleneck] = false
-    for clash in moved { is_closed[clash] = true }
-  }
-
-  not voters.is_empty()
+  has_moved
 }
 
-spec fn are_joints(layout: Layout, voters: Map<JointId, List<JointId>>) -> Bool {
-  every bottleneck, moved in voters {
-    bottleneck < layout.joints.size and every clash in moved { clash < layout.joints.size }
+// How good a place a joint is for a clash. It's best if many clashes' loops pass over it, and then
+// if its run is long.
+data Rank { clashes: Int, run_length: Int, id: JointId }
+
+Rank is Ordered
+
+// Lists each of the clashes under the best usable bottleneck on its path, if moving there is a
+// gain.
+fn vote(
+  layout: Layout,
+  trees: Forest,
+  ranks: [Rank],
+  is_usable: [Bool],
+  clashes: [JointId],
+  edit voters: Map<JointId, List<JointId>>,
+) {
+  proved require trees.spans(layout) and are_live(trees, clashes) and are_all_live(trees, voters)
+  proved require ranks.size == layout.joints.size and is_usable.size == layout.joints.size
+
+  claim never panics
+  claim terminates
+  claim are_all_live(trees, voters)
+
+  for clash in clashes {
+    invariant are_all_live(trees, voters)
+
+    candidates = trees.loop_through(layout, clash)
+      .map(step => step.joint)
+      .filter(id => is_usable[id] and ranks[id].run_length > 0)
+    best = candidates.max_by(id => ranks[id]) else continue
+    if (ranks[best].clashes, ranks[best].run_length) > (1, ranks[clash].run_length) {
+      voters.get_or_insert(best, []).push(clash)
+    }
   }
+}
+
+spec fn are_live(trees: Forest, ids: [JointId]) -> Bool {
+  every id in ids { id < trees.is_live.size and trees.is_live[id] }
+}
+
+spec fn are_all_live(trees: Forest, voters: Map<JointId, List<JointId>>) -> Bool {
+  every _, clashes in voters { are_live(trees, clashes) }
 }
 
 // For each joint, the number of these clashes whose loops pass over it.
