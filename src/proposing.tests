@@ -5,6 +5,7 @@ import ./samples {
   add_run, balloon, dogbone, is_safe_by_model, needs_every_section, oval, random_layout,
   section_names, shorts, staging, wye,
 }
+import ./sections { choose_sections }
 
 fn proposed(layout: Layout) -> List<Text> { section_names(layout, propose(layout)) }
 
@@ -123,4 +124,23 @@ test "every proposal is safe, and has no section or gap to spare" {
   }
 
   expect cured > 500
+}
+
+// A turnout is isolated by itself, so a section that took in its dead end would need a gap fewer.
+test "if a proposal's sections are all plain track, no other sections would spare one of its gaps" {
+  var tried = 0
+  for seed in 0..1500 {
+    layout = random_layout(seed, 16)
+    plan = propose(layout) catch _incurable { continue }
+    if plan.section_of.any((piece, _) => layout.pieces[piece].kind != :track) { continue }
+    for gap in plan.gaps {
+      expect not is_safe_by_model(
+        layout,
+        choose_sections(layout, plan.gaps.filter(id => id != gap)),
+      )
+      tried += 1
+    }
+  }
+
+  expect tried > 500
 }
