@@ -7,6 +7,13 @@
   along the rails that joins one rail to the other, since current ignores which way a turnout
   faces. So a wye counts. Every leg of a turnout is taken to be live, however it's thrown.
 - **May two sections touch?** The spec doesn't forbid it, so they may, with gaps between them.
+- **Should an isolated turnout take its dead end with it?** For a wye of turnouts alone, `propose`
+  isolates one turnout, with three gaps. That's safe by the spec, but almost any train is longer,
+  and would short it. With the tail in the section, it would take two gaps and could hold a train.
+- **Should a path say which ends it uses?** It names only pieces. So where two pieces meet at several
+  joints, as two slips may, `a > b > a` doesn't say which, and two conflicts can read the same.
+- **Should an empty layout be refused?** It gets "No conflicts." and the exit code 0, even if it's
+  empty because the program that was to write it failed.
 
 ## Rules that must always hold
 1. Every reversing path crosses gaps where it enters an isolated section, and again where it leaves
@@ -27,7 +34,8 @@
   and `propose` asks for a piece of track there.
 - A gap with the main track on both sides, or the same section, cures nothing, since a train bridges
   it. It's allowed, as for block detection.
-- If a plan names any section, it's taken to name them all.
+- If a plan names any section, it's taken to name them all. A section's pieces needn't touch.
+- The library ignores the ids in a `Plan` that aren't in the layout.
 - When `check` chooses the sections, the blocks with the most turnouts, and then the most pieces,
   stay on the main track if they can. If no choice is safe, it blames only the reversing paths that
   need more gaps.
@@ -37,5 +45,6 @@
   It has to be typed the same way each time, in its case and in how its accents are stored.
 - A layout's lines may be in any order.
 - A line ends with LF, CR LF, CR, or any other of Unicode's line breaks: VT, FF, NEL, U+2028, U+2029.
-- A layout may have up to 2^31 pieces. 20,000 take under a second. The time grows with the
-  square of the size if thousands of crossovers share one long loop, to about 15 s for 100,000.
+- A layout may have up to 2^31 pieces. 20,000 take under a second, unless thousands of crossovers
+  share one long loop. Then the time grows with the square of the size, to about 15 s for 100,000.
+  If each of those crossovers is a conflict of its own, so does the memory, to 2 GB for 20,000.
