@@ -16,12 +16,14 @@ pub type Layout = layouts.Layout
 pub type Piece = layouts.Piece
 pub type PieceId = layouts.PieceId
 pub type Kind = layouts.Kind
+pub type Length = layouts.Length
 pub type End = layouts.End
 pub type Rail = layouts.Rail
 pub type Joint = layouts.Joint
 pub type JointId = layouts.JointId
 pub type NameTaken = layouts.NameTaken
 pub type JoinError = layouts.JoinError
+pub type LengthError = layouts.LengthError
 
 pub type Plan = plans.Plan
 pub type SectionId = plans.SectionId

@@ -1,4 +1,4 @@
-// A layout: pieces of track, and which rail meets which at each joint.
+// A layout: pieces of track, which rail meets which at each joint, and perhaps the longest train.
 //
 // Every piece has two rails, A and B, and each of them reaches all of the piece's ends.
 
@@ -18,7 +18,13 @@ pub type Rail = a | b
 pub type PieceId = Size
 pub type JointId = Size
 
-pub data Piece { name: Text, kind: Kind }
+// The unit is the user's own.
+pub type Length = Int where 1 <= it <= 1_000_000
+
+pub data Piece { name: Text, kind: Kind, length: Length? = none }
+
+// No train drives through a buffer, so it needs no length.
+fn Piece.lacks_length(self) -> Bool { @kind != :buffer and @length is none }
 
 // One end of a piece. A piece's ends are numbered from 1.
 pub data End { piece: PieceId, number: Int }
@@ -45,6 +51,7 @@ const max_pieces = 1 << 31
 pub type Layout {
   pub readonly pieces: List<Piece> = [],
   pub readonly joints: List<Joint> = [],
+  pub readonly train: Length? = none,
   piece_by_name: Map<Text, PieceId> = Map(),
   joint_by_end: Map<End, JointId> = Map(),
 }
@@ -54,6 +61,7 @@ pub type Layout {
       and is_end_of(@pieces, joint.second)
       and joint.first != joint.second
   }
+  claim @train is none or is_measured(@pieces)
   // Each Map is an index to its List, with nothing missing and nothing extra.
   claim every id, piece in @pieces { @piece_by_name.get(piece.name) == id }
   claim every name, id in @piece_by_name { id < @pieces.size and @pieces[id].name == name }
@@ -61,6 +69,10 @@ pub type Layout {
     @joint_by_end.get(joint.first) == id and @joint_by_end.get(joint.second) == id
   }
   claim every end, id in @joint_by_end { id < @joints.size and is_joined_by(@joints[id], end) }
+
+pub spec fn is_measured(pieces: [Piece]) -> Bool {
+  every piece in pieces { piece.kind == :buffer or piece.length is not none }
+}
 
 pub spec fn is_end_of(pieces: [Piece], end: End) -> Bool {
   end.piece < pieces.size and 1 <= end.number <= pieces[end.piece].kind.end_count
@@ -77,29 +89,72 @@ pub spec fn is_open(layout: Layout, end: End) -> Bool {
 pub data NameTaken {}
 pub type JoinError = no_such_end(End) | end_taken(End)
 
+pub type LengthError =
+  | no_such_piece(PieceId)
+  | second_length(PieceId)
+  | second_train
+  | no_length(name: Text)  // With a train, every piece but a buffer needs one.
+
 pub fn Layout.new() -> Layout {
-  claim result.pieces.is_empty() and result.joints.is_empty()
+  claim result.pieces.is_empty() and result.joints.is_empty() and result.train is none
 
   Layout {}
 }
 
-pub fn Layout.add_piece(edit self, name: Str, kind: Kind) -> ignorable PieceId fails NameTaken {
-  claim fails == any piece in old @pieces { piece.name == name }
+pub fn Layout.add_piece(
+  edit self,
+  name: Str,
+  kind: Kind,
+  length: Length? = none,
+) -> ignorable PieceId fails NameTaken | LengthError {
+  spec needs_length = (old @train) is not none and kind != :buffer and length is none
+
+  claim fails == (needs_length or any piece in old @pieces { piece.name == name })
   claim if fails {
     identical(self, old self)
   } else {
-    result == old @pieces.size and @pieces == old @pieces + [Piece { name, kind }]
+    result == old @pieces.size and @pieces == old @pieces + [Piece { name, kind, length }]
   }
 
-  claim @joints == old @joints
+  claim @joints == old @joints and @train == old @train
 
+  added = Piece { name, kind, length }
   if @piece_by_name.has(name) { fail NameTaken {} }
+  if @train is not none and added.lacks_length() { fail LengthError.no_length(name) }
   if @pieces.size == max_pieces { panic("a layout has room for 2^31 pieces") }
 
   piece = @pieces.size
-  @pieces.push(Piece { name, kind })
+  @pieces.push(added)
   @piece_by_name[name] = piece
   piece
+}
+
+pub fn Layout.set_length(edit self, piece: PieceId, length: Length) fails LengthError {
+  claim succeeds == (piece < old @pieces.size and (old @pieces)[piece].length is none)
+  claim if fails { identical(self, old self) }
+  claim @pieces.size == old @pieces.size and every id, before in old @pieces {
+    @pieces[id] == if succeeds and id == piece { Piece { ..before, length } } else { before }
+  }
+
+  claim @joints == old @joints and @train == old @train
+
+  if piece >= @pieces.size { fail LengthError.no_such_piece(piece) }
+  if @pieces[piece].length is not none { fail LengthError.second_length(piece) }
+  @pieces[piece].length = length
+}
+
+// Gives the length of the longest train. The pieces need their lengths first.
+pub fn Layout.set_train(edit self, length: Length) fails LengthError {
+  claim succeeds == (old @train is none and is_measured(@pieces))
+  claim if fails { identical(self, old self) } else { @train == length }
+  claim @pieces == old @pieces and @joints == old @joints
+
+  if @train is not none { fail LengthError.second_train }
+  if @pieces.first_where(piece => piece.lacks_length()) is some(piece) {
+    fail LengthError.no_length(piece.name)
+  }
+
+  @train = length
 }
 
 // Joins two free ends, so that `first_rail` meets `second_rail`, and the other two rails meet too.
@@ -125,7 +180,7 @@ pub fn Layout.join(
       }
   }
 
-  claim @pieces == old @pieces
+  claim @pieces == old @pieces and @train == old @train
 
   @check_free(first)
   @check_free(second)

@@ -23,3 +23,23 @@ test "what's refused leaves the layout as it was" {
   expect layout.join(free, :a, End { piece: 1, number: 1 }, :a) fails :no_such_end(_)
   expect layout == before
 }
+
+test "a layout never has a train while a piece other than a buffer has no length" {
+  var layout = Layout.new()
+  layout.add_piece("stop", :buffer)
+  fork = layout.add_piece("fork", :turnout)
+  expect layout.set_train(90) fails :no_length("fork")
+
+  layout.set_length(fork, 20)
+  layout.set_train(90)
+  before = layout
+  expect layout.add_piece("spur", :track) fails LengthError.no_length("spur")
+  expect layout.set_length(fork, 20) fails :second_length(1)
+  expect layout.set_length(2, 20) fails :no_such_piece(2)
+  expect layout.set_train(90) fails :second_train
+  expect layout == before
+
+  layout.add_piece("spur", :track, length: 30)
+  layout.add_piece("end", :buffer)
+  expect layout.pieces.map(piece => piece.length) == [none, 20, 30, none] and layout.train == 90
+}

@@ -1,6 +1,6 @@
 // Reads the text forms of a layout and of a plan, which README.md describes.
 import unicode
-import ./layout { End, Kind, Layout, PieceId, Rail }
+import ./layout { End, Kind, Layout, Length, PieceId, Rail }
 import ./plan { Plan, SectionId }
 
 pub data BadLine { line_number: Int, problem: Problem }
@@ -15,6 +15,10 @@ pub type Problem =
   | end_taken(Text)
   | not_joined(Text)
   | in_two_sections(Text)
+  | bad_length(Text)
+  | second_length(Text)
+  | second_train
+  | no_length(Text)
 
 pub fn Problem.message(self) -> Text {
   match self {
@@ -27,18 +31,28 @@ pub fn Problem.message(self) -> Text {
     :end_taken(end) => "{end} is joined twice"
     :not_joined(end) => "nothing is joined to {end}, so it can't have a gap"
     :in_two_sections(name) => "{name} is in two sections"
+    :bad_length(word) => "'{word}' can't be a length: use a whole number from 1 to 1000000"
+    :second_length(name) => "{name} already has a length"
+    :second_train => "there's already a train"
+    :no_length(name) => "{name} has no length, and with a train it needs one"
   }
 }
 
-// Pieces are read first, so that a joint can name one that comes after it.
+// Pieces are read first, so that a line can name one that comes after it. The train is read last,
+// since it needs all of their lengths.
 pub fn read_layout(text: Str) -> Layout {
   var layout = Layout.new()
   for_each_statement(text, (keyword, words) => {
-    if keyword != "join" { read_pieces(edit layout, keyword, words) }
+    if keyword is not "join" | "length" | "train" { read_pieces(edit layout, keyword, words) }
   })
 
   for_each_statement(text, (keyword, words) => {
     if keyword == "join" { read_joint(edit layout, words) }
+    if keyword == "length" { read_lengths(edit layout, words) }
+  })
+
+  for_each_statement(text, (keyword, words) => {
+    if keyword == "train" { read_train(edit layout, words) }
   })
 
   layout
@@ -115,6 +129,29 @@ table read_rails(word: Str) -> (Rail, Rail)? {
   "B-A" => (:b, :a)
   "B-B" => (:b, :b)
   else  => none
+}
+
+fn read_lengths(edit layout: Layout, words: [Str]) {
+  if words.size < 2 { fail Problem.expected("length NUMBER NAME...") }
+
+  length = read_length(words[0])
+  for name in words[1..] {
+    piece = read_piece(layout, name)
+    layout.set_length(piece, length) catch _ { fail Problem.second_length(name) }
+  }
+}
+
+fn read_train(edit layout: Layout, words: [Str]) {
+  [word] = words else fail Problem.expected("train NUMBER")
+  length = read_length(word)
+  layout.set_train(length) catch e {
+    fail if e is :no_length(name) { Problem.no_length(name) } else { Problem.second_train }
+  }
+}
+
+fn read_length(word: Str) -> Length {
+  number = word.parse_digits(10) else fail Problem.bad_length(word)
+  Length.of(number) else fail Problem.bad_length(word)
 }
 
 fn read_gaps(layout: Layout, edit plan: Plan, words: [Str]) {

@@ -85,6 +85,30 @@ test "a mistake in a layout is reported with its line" {
     == "2: expected PIECE.NUMBER, not 'a.99999999999999999999'"
 }
 
+test "lengths and the train may come before the pieces, and a buffer needs no length" {
+  layout = read_layout("train 1000000\nlength 1 a train\nlength 030 c\ntrack a train\nbuffer b c")
+  expect layout.pieces.map(piece => piece.length) == [1, 1, none, 30] and layout.train == 1_000_000
+  expect read_layout("track a b\nlength 5 a").train is none
+}
+
+test "a length is a whole number from 1 to 1000000" {
+  word = each("0", "1000001", "-5", "+5", "2.5", "1e3", "1_000", "５", "a", "99999999999999999999")
+  line = each("length {word} a", "train {word}")
+  expect layout_error("buffer a\n{line}")
+    == "2: '{word}' can't be a length: use a whole number from 1 to 1000000"
+}
+
+test "a mistake in the lengths or the train is reported with its line" {
+  expect layout_error(each("length", "length 5")) == "1: expected length NUMBER NAME..."
+  expect layout_error(each("train", "train 5 6")) == "1: expected train NUMBER"
+  expect layout_error("track a\nlength 5 a b") == "2: there's no piece named 'b'"
+  expect layout_error("track a\nlength 5 a a") == "2: a already has a length"
+  expect layout_error("track a\nlength 5 a\nlength 6 a") == "3: a already has a length"
+  expect layout_error("train 5\ntrain 5") == "2: there's already a train"
+  expect layout_error("buffer s\ntrain 5\ntrack a z\nslip b\nlength 5 a")
+    == "2: z has no length, and with a train it needs one"
+}
+
 test "a damaged layout is read or refused, with no panic" (position: u8, new_byte: u8?) {
   var bytes = copy "track a b\nturnout t # c\njoin a.1 t.3 A-B\njoin b.2 a.2 B-B\n".bytes
   index = Int(position) % bytes.size
