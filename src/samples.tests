@@ -1,4 +1,4 @@
-// Layouts for the tests, and a slow model of the current in their rails.
+// Layouts for the tests, and slow models of the current in their rails and of a train on them.
 import random
 import ./layout { End, JointId, Kind, Layout, PieceId, Rail }
 import ./plan { Plan }
@@ -35,6 +35,14 @@ pub fn random_layout(seed: Int, max_pieces: Int) -> Layout {
   }
 
   layout
+}
+
+// The same layout with short random lengths, so that many distances tie, and a train.
+pub fn with_lengths(take layout: Layout, seed: Int) -> Layout {
+  var rng = random.new(seed + 1_000_000), measured = layout
+  for piece in 0..measured.pieces.size { measured.set_length(piece, 1 + rng.below(5)) }
+  measured.set_train(1 + rng.below(10))
+  measured
 }
 
 // Joins two ends by a run of plain track. Only its last joint may be crossed.
@@ -95,4 +103,37 @@ pub fn needs_every_section(layout: Layout, plan: Plan) -> Bool {
 
 pub fn section_names(layout: Layout, plan: Plan) -> List<Text> {
   plan.sections(layout).map(pieces => pieces.map(piece => layout.pieces[piece].name).join(" "))
+}
+
+fn can_drive(kind: Kind, from: Int, to: Int) -> Bool {
+  if kind == :slip { (from <= 2) != (to <= 2) } else { (from == 1) != (to == 1) }
+}
+
+// The distance from each joint to each other, found by adding pieces until no route gets shorter.
+pub fn distances_by_model(layout: Layout) -> List<List<Int?>> {
+  // The two ends of a joint are at 2 * id and 2 * id + 1.
+  ends = layout.joints.flat_map(joint => [joint.first, joint.second])
+  var ways = List<(Int, Int, Int)>()
+  for from, entry in ends {
+    piece = layout.pieces[entry.piece]
+    for to, exit in ends {
+      if exit.piece == entry.piece and can_drive(piece.kind, entry.number, exit.number) {
+        ways.push((from, to ^ 1, piece.length else panic("the piece has no length")))
+      }
+    }
+  }
+
+  layout.joint_ids().map(start => {
+    var best = List<Int?>.filled_by(ends.size, at => if at / 2 == start { 0 } else { none })
+    var before = List<Int?>()
+    while best != before {
+      before = best
+      for (from, to, length) in ways {
+        so_far = best[from] else continue
+        best[to] = min(so_far + length, best[to] else Int.max_value())
+      }
+    }
+
+    best.chunks(2).map(pair => pair.filter_map(distance => distance).min())
+  })
 }
