@@ -5,6 +5,7 @@ pub module
 
 import ./src/checking
 import ./src/conflicts
+import ./src/fitting
 import ./src/layout as layouts
 import ./src/plan as plans
 import ./src/proposing
@@ -31,6 +32,7 @@ pub type SectionId = plans.SectionId
 pub type Step = reversing.Step
 pub type Conflict = conflicts.Conflict
 pub type Fault = checking.Fault
+pub type Bridge = fitting.Bridge
 pub type Incurable = proposing.Incurable
 
 pub type BadLine = reading.BadLine
@@ -61,7 +63,8 @@ pub fn propose(layout: Layout) -> Plan fails Incurable {
   proposing.propose(layout)
 }
 
-// Finds what's wrong with a plan, as it's written. It's empty just if the plan is safe.
+// Finds what's wrong with a plan, as it's written. It's empty just if the plan is safe, and its
+// sections fit the layout's train, if it has one.
 pub fn find_faults(layout: Layout, plan: Plan) -> List<Fault> {
   claim never panics
   claim terminates

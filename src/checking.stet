@@ -2,6 +2,7 @@
 part proofs/checking
 
 import ./conflicts { survey }
+import ./fitting { Bridge, find_bridges }
 import ./layout { JointId, Layout, PieceId, Rail }
 import ./plan {
   Plan, can_be_wired, changes_section, cuts_off_every_section, has_polarity, is_isolated, is_safe,
@@ -13,8 +14,17 @@ pub type Fault =
   | missing_gap(JointId)    // The joint is on the edge of a section, and has no gap.
   | short(List<Step>)       // This reversing path crosses no gap.
   | unswitched(List<Step>)  // This one crosses gaps, but stays in one section or on the main track.
+  | too_short(Bridge)       // The train can bridge two gaps of one section.
 
+// Whether the sections fit the train is only asked of a plan that's safe.
 pub fn find_faults(layout: Layout, plan: Plan) -> List<Fault> {
+  faults = find_wiring_faults(layout, plan)
+  if not faults.is_empty() { return faults }
+  find_bridges(layout, plan).map(bridge => Fault.too_short(bridge))
+}
+
+// Finds the faults that a plan has however short the train is.
+pub fn find_wiring_faults(layout: Layout, plan: Plan) -> List<Fault> {
   claim never panics
   claim terminates
 
@@ -71,5 +81,6 @@ pub spec fn is_real(layout: Layout, plan: Plan, fault: Fault) -> Bool {
     :unswitched(path) => is_reversing(layout, path)
       and (any step in path { plan.gaps.has(step.joint) })
       and every step in path { not changes_section(plan, step) }
+    :too_short(_) => false
   }
 }

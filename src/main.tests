@@ -1,6 +1,6 @@
 // These tests run the real main on a simulated machine.
 import server/scenarios { CommandResult, run_command, start_command, write_file }
-import ./samples { balloon_text, oval_text, wye_text }
+import ./samples { balloon_text, balloon_with_train, oval_text, siding_text, wye_text }
 
 // Two balloon loops, each with a fork whose first end is open.
 const twins_text: Str = """
@@ -126,6 +126,46 @@ test "check doesn't blame a loop that's properly gapped for one that isn't" with
       == unsafe("Short, with no gap on it: west > sunset > west\n{twins_open_ends}")
     expect run_command("check twins -", input: "gap east.2 west.2 west.3")
       == unsafe("Never enters and leaves a section: east | sunrise > east\n{twins_open_ends}")
+  })
+}
+
+test "check names the closest two gaps of a section that's too short" with scenarios {
+  with_tool(() => {
+    write_file("long", balloon_with_train(90))
+    write_file("short", balloon_with_train(89))
+    write_file("siding", siding_text)
+    plan = "section north bend south\ngap fork.2 fork.3\n"
+    expect run_command("check long -", input: plan)
+      == unsafe("Too short: a train of 90 bridges north.1 and south.2, which are 90 apart.\n")
+    expect run_command("check short -", input: plan)
+      == CommandResult { stdout: "The plan is safe.\nSwitch the polarity of: north bend south\n" }
+
+    both_ends = "section lead1 in near far out lead2 east\ngap lead1.1 lead2.2 east.1 east.2\n"
+    expect run_command("check siding -", input: both_ends)
+      == unsafe("Too short: a train of 150 bridges lead1.1 and east.2, which are 20 apart.\n")
+  })
+}
+
+test "check lists every section that's too short, but only if the plan is safe" with scenarios {
+  with_tool(() => {
+    write_file("tight", "{twins_text}\nlength 5 east west sunrise\nlength 7 sunset\ntrain 8")
+    expect run_command("check tight -", input: "gap east.2 east.3 west.2 west.3") == unsafe("""
+      Too short: a train of 8 bridges sunrise.1 and sunrise.2, which are 5 apart.
+      Too short: a train of 8 bridges sunset.1 and sunset.2, which are 7 apart.
+      {twins_open_ends}
+      """)
+
+    for plan in ["gap east.2 east.3", "section sunrise", "section sunrise\ngap east.2 east.3"] {
+      expect run_command("check tight -", input: plan) == run_command("check twins -", input: plan)
+    }
+  })
+}
+
+test "with a train, a piece that has no length is refused" with scenarios {
+  with_tool(() => {
+    write_file("partial", balloon_with_train(50).replace("30 north bend south", "30 north south"))
+    expect run_command(each("conflicts partial", "propose partial", "check partial -"))
+      == refused("partial:15: bend has no length, and with a train it needs one")
   })
 }
 

@@ -1,5 +1,5 @@
 // Proposes sections to isolate.
-import ./checking { find_faults }
+import ./checking { find_wiring_faults }
 import ./conflicts { are_clashes, find_conflicts }
 import ./layout { Joint, JointId, Layout, PieceId }
 import ./plan { Plan, SectionId, can_be_wired, has_polarity, is_safe }
@@ -33,7 +33,10 @@ pub fn propose(layout: Layout) -> Plan {
 
   conflicts = find_conflicts(layout)
   plan = if conflicts.is_empty() { Plan {} } else { isolate(layout, conflicts.map(c => c.joint)) }
-  if not find_faults(layout, plan).is_empty() { panic("a proposal puts a border at every clash") }
+  if not find_wiring_faults(layout, plan).is_empty() {
+    panic("a proposal puts a border at every clash")
+  }
+
   plan
 }
 

@@ -1,6 +1,7 @@
 // Words the library's answers for a person to read.
 import ./checking { Fault }
 import ./conflicts { Conflict }
+import ./fitting { Bridge }
 import ./layout { JointId, Layout, PieceId }
 import ./plan { Plan }
 import ./proposing { Incurable }
@@ -64,7 +65,13 @@ fn describe_fault(layout: Layout, plan: Plan, fault: Fault) -> Text {
     :missing_gap(joint) => "Missing gap: a section ends where {joint_name(layout, joint)}"
     :short(path) => "Short, with no gap on it: {route(layout, plan, path)}"
     :unswitched(path) => "Never enters and leaves a section: {route(layout, plan, path)}"
+    :too_short(bridge) => too_short(layout, bridge)
   }
+}
+
+fn too_short(layout: Layout, bridge: Bridge) -> Text {
+  gaps = "{layout.end_name(bridge.first)} and {layout.end_name(bridge.second)}"
+  "Too short: a train of {bridge.train} bridges {gaps}, which are {bridge.distance} apart."
 }
 
 fn joint_name(layout: Layout, id: JointId) -> Text {

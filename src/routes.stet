@@ -1,6 +1,6 @@
 // Where a train can drive without backing up, and how far it is. Current is another matter, since
 // it takes every leg of a piece, whichever way that faces.
-import ./layout { End, JointId, Kind, Layout, Length }
+import ./layout { End, JointId, Kind, Layout }
 
 // Whether a train that enters a piece at one of these ends can leave it at the other.
 table has_way_through(kind: Kind, from: Int, to: Int) -> Bool {
@@ -31,7 +31,7 @@ data Arrival { entry: End, distance: Size }
 fn is_nearer(arrival: Arrival, other: Arrival) -> Bool { arrival.distance < other.distance }
 
 // Drives both ways from a joint, as far as the limit, by Dijkstra's algorithm.
-pub fn distances_from(layout: Layout, start: JointId, limit: Length) -> Distances {
+pub fn distances_from(layout: Layout, start: JointId, limit: Size) -> Distances {
   require layout.train is not none, start < layout.joints.size
 
   var by_entry = Map<End, Size>(), waiting = Heap<Arrival>()

@@ -1,7 +1,7 @@
 import ./reading { read_layout }
 import ./samples { balloon_text, distances_by_model, random_layout, with_lengths }
 
-fn distance(layout: Layout, from: (Str, Int), to: (Str, Int), limit: Length = 1000) -> Size? {
+fn distance(layout: Layout, from: (Str, Int), to: (Str, Int), limit: Size = 1000) -> Size? {
   joints = [from, to].map(((name, number)) => {
     piece = layout.find_piece(name) else panic("there's no such piece")
     layout.joint_at(End { piece, number }) else panic("that end is open")

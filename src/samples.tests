@@ -1,5 +1,6 @@
 // Layouts for the tests, and slow models of the current in their rails and of a train on them.
 import random
+import ./fitting { Bridge }
 import ./layout { End, JointId, Kind, Layout, PieceId, Rail }
 import ./plan { Plan }
 import ./reading { read_layout }
@@ -9,6 +10,35 @@ pub const balloon_text: Str = embed "../layouts/balloon.txt"
 pub const wye_text: Str = embed "../layouts/wye.txt"
 const dogbone_text: Str = embed "../layouts/dogbone.txt"
 const staging_text: Str = embed "../layouts/staging.txt"
+
+// The balloon's loop is 90 long.
+pub fn balloon_with_train(train: Int) -> Text {
+  "{balloon_text}length 30 north bend south\nlength 100 stem\nlength 20 fork\ntrain {train}\n"
+}
+
+// A dogbone whose west end is only long enough for the train if its siding is counted in.
+pub const siding_text: Str = """
+  turnout upper lower in out
+  track lead1 near far lead2 east
+  join upper.3 lower.3 A-B
+  join upper.1 lead1.1 A-A
+  join lead1.2 in.1    A-A
+  join in.2    near.1  A-A
+  join near.2  out.2   A-B
+  join in.3    far.1   A-A
+  join far.2   out.3   A-B
+  join out.1   lead2.1 B-A
+  join lead2.2 lower.2 A-A
+  join lower.1 east.1  A-A
+  join east.2  upper.2 A-A
+  length 20 upper in out
+  length 25 lower
+  length 30 lead1 lead2
+  length 60 near
+  length 90 far
+  length 300 east
+  train 150
+  """
 
 pub fn oval() -> Layout { read_layout(oval_text) }
 pub fn balloon() -> Layout { read_layout(balloon_text) }
@@ -137,3 +167,33 @@ pub fn distances_by_model(layout: Layout) -> List<List<Int?>> {
     best.chunks(2).map(pair => pair.filter_map(distance => distance).min())
   })
 }
+
+// Tries every two gaps of every section.
+pub fn bridges_by_model(layout: Layout, distances: [List<Int?>], plan: Plan) -> List<Bridge> {
+  train = layout.train else return []
+  var bridges = List<Bridge>()
+  for section in Set.of(plan.section_of.values()) {
+    var gaps = List<(JointId, End)>(), pairs = List<Bridge>()
+    for id, joint in layout.joints {
+      inside = [joint.first, joint.second].filter(end => plan.section_of.get(end.piece) == section)
+      if inside is [end] { gaps.push((id, end)) }
+    }
+
+    for (from, first) in gaps {
+      for (to, second) in gaps {
+        distance = distances[from][to] else continue
+        if place(first) < place(second) and distance <= train {
+          pairs.push(Bridge { train, first, second, distance })
+        }
+      }
+    }
+
+    if pairs.min_by(pair => (pair.distance, place(pair.first), place(pair.second))) is some(pair) {
+      bridges.push(pair)
+    }
+  }
+
+  bridges.sorted_by(bridge => place(bridge.first))
+}
+
+fn place(end: End) -> Int { 10 * end.piece + end.number }

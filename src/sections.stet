@@ -2,7 +2,7 @@
 part proofs/sections
 
 import graph { UnionFind }
-import ./checking { Fault, find_faults, is_real }
+import ./checking { Fault, find_wiring_faults, is_real }
 import ./forest { steps_from }
 import ./layout { Joint, JointId, Layout, PieceId, Rail }
 import ./plan { Plan, cuts_off_every_section, has_polarity, is_isolated, is_safe, suits }
@@ -28,7 +28,7 @@ pub fn choose_sections(layout: Layout, gaps: Set<JointId>) -> Plan {
   }
 
   var plan = section_per_block(layout, gaps)
-  if find_faults(layout, plan).is_empty() {
+  if find_wiring_faults(layout, plan).is_empty() {
     drop_needless_sections(layout, edit plan)
     proof checking.any_polarity_shows_safety(layout, plan)
   } else {
@@ -41,7 +41,7 @@ pub fn choose_sections(layout: Layout, gaps: Set<JointId>) -> Plan {
 // The fault is a reversing path that no plan with these gaps isolates, if it cuts off its sections.
 pub spec fn needs_more_gaps(layout: Layout, gaps: Set<JointId>, fault: Fault) -> Bool {
   match fault {
-    :missing_gap(_) => false
+    :missing_gap(_) | :too_short(_) => false
     :short(path) | :unswitched(path) => every other: Plan {
       if other.gaps == gaps and cuts_off_every_section(layout, other) {
         not is_isolated(other, path)

@@ -1,4 +1,5 @@
 import random
+import ./checking { find_faults }
 import ./reading { read_layout, read_plan }
 import ./samples {
   balloon, is_safe_by_model, needs_every_section, oval, random_layout, section_names, wye,
