@@ -161,6 +161,21 @@ test "check lists every section that's too short, but only if the plan is safe" 
   })
 }
 
+test "check keeps a block that's too short on the main track, if another will do" with scenarios {
+  with_tool(() => {
+    write_file("short", balloon_with_train(59))
+    write_file("medium", balloon_with_train(60))
+    write_file("long", balloon_with_train(90))
+    gaps = "gap north.1 bend.1 south.2\n"
+    expect run_command("check short -", input: gaps)
+      == CommandResult { stdout: "The plan is safe.\nSwitch the polarity of: bend south\n" }
+    expect run_command("check medium -", input: gaps)
+      == CommandResult { stdout: "The plan is safe.\nSwitch the polarity of: stop stem fork\n" }
+    expect run_command("check long -", input: gaps)
+      == unsafe("Too short: a train of 90 bridges north.1 and north.2, which are 30 apart.\n")
+  })
+}
+
 test "with a train, a piece that has no length is refused" with scenarios {
   with_tool(() => {
     write_file("partial", balloon_with_train(50).replace("30 north bend south", "30 north south"))

@@ -3,6 +3,7 @@ part proofs/sections
 
 import graph { UnionFind }
 import ./checking { Fault, find_wiring_faults, is_real }
+import ./fitting { find_bridges }
 import ./forest { steps_from }
 import ./layout { Joint, JointId, Layout, PieceId, Rail }
 import ./plan { Plan, cuts_off_every_section, has_polarity, is_isolated, is_safe, suits }
@@ -10,7 +11,7 @@ import ./reversing { Step, agrees_at, is_reversing, is_step }
 import ./wiring { Wiring, are_matched }
 
 // Makes a plan of gaps alone, by choosing sections among the blocks that they cut the track into.
-// If no choice is safe, every block is a section.
+// If no choice is safe, every block is a section. If none that's safe fits, the train is ignored.
 pub fn choose_sections(layout: Layout, gaps: Set<JointId>) -> Plan {
   claim never panics
   claim terminates
@@ -29,6 +30,7 @@ pub fn choose_sections(layout: Layout, gaps: Set<JointId>) -> Plan {
 
   var plan = section_per_block(layout, gaps)
   if find_wiring_faults(layout, plan).is_empty() {
+    drop_short_sections(layout, edit plan)
     drop_needless_sections(layout, edit plan)
     proof checking.any_polarity_shows_safety(layout, plan)
   } else {
@@ -78,6 +80,17 @@ fn section_per_block(layout: Layout, gaps: Set<JointId>) -> Plan {
   }
 
   plan
+}
+
+// Returns all of the sections that don't fit to the main track, unless that causes a short. A
+// section's gaps are the same whether its neighbors are sections or not, so the others still fit.
+fn drop_short_sections(layout: Layout, edit plan: Plan) {
+  bridges = find_bridges(layout, plan)
+  if bridges.is_empty() { return }
+
+  too_short = Set.of(bridges.filter_map(bridge => plan.section_of.get(bridge.first.piece)))
+  rest = Plan { ..plan, section_of: plan.section_of.filter((_, id) => not too_short.has(id)) }
+  if find_wiring_faults(layout, rest).is_empty() { plan = rest }
 }
 
 // Returns each section to the main track if that causes no short, and leaves the gaps alone. It

@@ -2,7 +2,8 @@ import random
 import ./checking { find_faults }
 import ./reading { read_layout, read_plan }
 import ./samples {
-  balloon, is_safe_by_model, needs_every_section, oval, random_layout, section_names, wye,
+  balloon, bridges_by_model, distances_by_model, is_safe_by_model, needs_every_section, oval,
+  random_layout, section_names, with_lengths, wye,
 }
 
 // The sections that are chosen for these gaps, or none if the plan isn't safe.
@@ -93,4 +94,65 @@ test "every section that's chosen is needed" {
     plan = choose_sections(layout, random_gaps(layout, seed))
     if is_safe_by_model(layout, plan) { expect needs_every_section(layout, plan) }
   }
+}
+
+// The blocks that the gaps cut the track into, with the busiest first.
+fn blocks_by_model(layout: Layout, gaps: Set<JointId>) -> List<List<PieceId>> {
+  pieces = List<PieceId>.filled_by(layout.pieces.size, piece => piece)
+  var lowest = copy pieces
+  for _ in pieces {
+    for id, joint in layout.joints {
+      if gaps.has(id) { continue }
+      lower = min(lowest[joint.first.piece], lowest[joint.second.piece])
+      lowest[joint.first.piece] = lower
+      lowest[joint.second.piece] = lower
+    }
+  }
+
+  pieces
+    .map(block => pieces.filter(piece => lowest[piece] == block))
+    .filter(block => not block.is_empty())
+    .sorted_by(block => {
+      (-block.count(piece => layout.pieces[piece].kind.end_count > 2), -block.size)
+    })
+}
+
+// Tries every choice of blocks, starting with those that keep the busiest on the main track.
+fn best_passing_choice(layout: Layout, gaps: Set<JointId>) -> Plan? {
+  blocks = blocks_by_model(layout, gaps)
+  distances = distances_by_model(layout)
+  for choice in 0..1 << blocks.size {
+    var plan = Plan { gaps }
+    for at, block in blocks {
+      if ((choice >> (blocks.size - 1 - at)) & 1) == 0 { continue }
+      for piece in block { plan.section_of[piece] = at }
+    }
+
+    if is_safe_by_model(layout, plan) and bridges_by_model(layout, distances, plan).is_empty() {
+      return plan
+    }
+  }
+
+  none
+}
+
+test "with a train, gaps get the best choice that passes, or else the one that they'd get without" {
+  var changed_count = 0, too_short_count = 0
+  for seed in 0..3000 {
+    unmeasured = random_layout(seed, 7)
+    layout = with_lengths(unmeasured, seed)
+    gaps = random_gaps(layout, seed)
+    plan = choose_sections(layout, gaps)
+    without_train = choose_sections(unmeasured, gaps)
+    if best_passing_choice(layout, gaps) is some(best) {
+      expect plan.sections(layout) == best.sections(layout) and find_faults(layout, plan).is_empty()
+      if plan != without_train { changed_count += 1 }
+    } else {
+      faults = find_faults(layout, plan)
+      expect plan == without_train and not faults.is_empty()
+      if faults[0] is :too_short(_) { too_short_count += 1 }
+    }
+  }
+
+  expect changed_count > 20 and too_short_count > 200
 }
