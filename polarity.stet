@@ -34,6 +34,7 @@ pub type Conflict = conflicts.Conflict
 pub type Fault = checking.Fault
 pub type Bridge = fitting.Bridge
 pub type Incurable = proposing.Incurable
+pub type TooShort = proposing.TooShort
 
 pub type BadLine = reading.BadLine
 pub type Problem = reading.Problem
@@ -53,8 +54,9 @@ pub fn find_conflicts(layout: Layout) -> List<Conflict> {
   conflicts.find_conflicts(layout)
 }
 
-// Proposes sections to isolate, and their gaps. It fails just if no plan would be safe.
-pub fn propose(layout: Layout) -> Plan fails Incurable {
+// Proposes sections to isolate, and their gaps. It fails with Incurable just if no plan would be
+// safe, and with TooShort if it finds none that fits the layout's train.
+pub fn propose(layout: Layout) -> Plan fails Incurable | TooShort {
   claim never panics
   claim terminates
   claim succeeds == any plan: Plan { plans.is_safe(layout, plan) }

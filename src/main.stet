@@ -6,7 +6,7 @@ import ./checking { find_faults }
 import ./conflicts { find_conflicts }
 import ./layout { Layout }
 import ./plan { Plan, is_safe }
-import ./proposing { propose }
+import ./proposing { Incurable, TooShort, propose }
 import ./reading
 import ./report
 import ./reversing { Step, is_reversing }
@@ -70,7 +70,14 @@ fn propose_plan(layout: Layout) -> Answer {
   claim if succeeds { result.exit_code == 0 }
 
   plan = propose(layout) catch e {
-    fail Refusal { message: report.incurable(layout, e), exit_code: exit_shorts }
+    match e {
+      Incurable(error) => {
+        fail Refusal { message: report.incurable(layout, error), exit_code: exit_shorts }
+      }
+      TooShort(error) => {
+        return Answer { text: report.short_proposal(layout, error), exit_code: exit_shorts }
+      }
+    }
   }
 
   Answer { text: report.proposal(layout, plan), exit_code: exit_ok }

@@ -176,6 +176,24 @@ test "check keeps a block that's too short on the main track, if another will do
   })
 }
 
+test "propose keeps a plan that fits, and warns of one that's too short" with scenarios {
+  with_tool(() => {
+    plan = run_command("propose balloon")
+    warning = "# Too short: a train of 100 bridges north.1 and south.2, which are 90 apart.\n"
+    expect run_command("propose -", input: balloon_with_train(89)) == plan
+    expect run_command("propose -", input: balloon_with_train(100))
+      == unsafe("{warning}\n{plan.stdout}")
+
+    tight = "{twins_text}\nlength 5 east west sunrise\nlength 7 sunset\ntrain 8"
+    expect run_command("propose -", input: tight) == unsafe("""
+      # Too short: a train of 8 bridges sunrise.1 and sunrise.2, which are 5 apart.
+      # Too short: a train of 8 bridges sunset.1 and sunset.2, which are 7 apart.
+
+      {run_command("propose twins").stdout}
+      """)
+  })
+}
+
 test "with a train, a piece that has no length is refused" with scenarios {
   with_tool(() => {
     write_file("partial", balloon_with_train(50).replace("30 north bend south", "30 north south"))

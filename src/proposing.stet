@@ -1,6 +1,7 @@
 // Proposes sections to isolate.
 import ./checking { find_wiring_faults }
 import ./conflicts { are_clashes, find_conflicts }
+import ./fitting { Bridge, find_bridges }
 import ./layout { Joint, JointId, Layout, PieceId }
 import ./plan { Plan, SectionId, can_be_wired, has_polarity, is_safe }
 import ./reversing { Step, is_reversing }
@@ -11,7 +12,17 @@ import ./sections { drop_needless_sections }
 // path has only one joint.
 pub data Incurable { joint: JointId }
 
+// No plan was found that fits the train. This one is safe, but has these sections that don't.
+pub data TooShort { plan: Plan, bridges: List<Bridge> }
+
 pub fn propose(layout: Layout) -> Plan {
+  plan = propose_without_train(layout)
+  bridges = find_bridges(layout, plan)
+  if not bridges.is_empty() { fail TooShort { plan, bridges } }
+  plan
+}
+
+fn propose_without_train(layout: Layout) -> Plan {
   claim never panics
   claim terminates
   claim if succeeds { is_safe(layout, result) and can_be_wired(layout, result) }

@@ -108,7 +108,7 @@ test "every proposal is safe, and has no section or gap to spare" {
   var cured = 0
   for seed in 0..1500 {
     layout = random_layout(seed, 16)
-    plan = propose(layout) catch e {
+    plan = propose(layout) catch Incurable(e) {
       expect shorts(layout, id => id == e.joint)
       continue
     }

@@ -4,7 +4,7 @@ import ./conflicts { Conflict }
 import ./fitting { Bridge }
 import ./layout { JointId, Layout, PieceId }
 import ./plan { Plan }
-import ./proposing { Incurable }
+import ./proposing { Incurable, TooShort }
 import ./reversing { Step }
 
 pub fn conflicts(layout: Layout, found: [Conflict]) -> Text {
@@ -29,6 +29,11 @@ pub fn proposal(layout: Layout, plan: Plan) -> Text {
   remark = open_ends(layout)
   if not remark.is_empty() { paragraphs.push("# {remark}") }
   paragraphs.join("\n")
+}
+
+pub fn short_proposal(layout: Layout, error: TooShort) -> Text {
+  warnings = error.bridges.map(bridge => "# {too_short(layout, bridge)}\n")
+  "{warnings.join("")}\n{proposal(layout, error.plan)}"
 }
 
 fn gap_lines(layout: Layout, plan: Plan, piece: PieceId) -> Text {
