@@ -131,6 +131,21 @@ pub fn needs_every_section(layout: Layout, plan: Plan) -> Bool {
   })
 }
 
+// For each piece, the first piece of the block that it's in, once the gaps are cut.
+pub fn label_blocks(layout: Layout, gaps: Set<JointId>) -> List<PieceId> {
+  var lowest = List<PieceId>.filled_by(layout.pieces.size, piece => piece)
+  for _ in layout.pieces {
+    for id, joint in layout.joints {
+      if gaps.has(id) { continue }
+      lower = min(lowest[joint.first.piece], lowest[joint.second.piece])
+      lowest[joint.first.piece] = lower
+      lowest[joint.second.piece] = lower
+    }
+  }
+
+  lowest
+}
+
 pub fn section_names(layout: Layout, plan: Plan) -> List<Text> {
   plan.sections(layout).map(pieces => pieces.map(piece => layout.pieces[piece].name).join(" "))
 }

@@ -2,8 +2,8 @@ import random
 import ./checking { find_faults }
 import ./reading { read_layout, read_plan }
 import ./samples {
-  balloon, bridges_by_model, distances_by_model, is_safe_by_model, needs_every_section, oval,
-  random_layout, section_names, with_lengths, wye,
+  balloon, bridges_by_model, distances_by_model, is_safe_by_model, label_blocks,
+  needs_every_section, oval, random_layout, section_names, with_lengths, wye,
 }
 
 // The sections that are chosen for these gaps, or none if the plan isn't safe.
@@ -99,16 +99,7 @@ test "every section that's chosen is needed" {
 // The blocks that the gaps cut the track into, with the busiest first.
 fn blocks_by_model(layout: Layout, gaps: Set<JointId>) -> List<List<PieceId>> {
   pieces = List<PieceId>.filled_by(layout.pieces.size, piece => piece)
-  var lowest = copy pieces
-  for _ in pieces {
-    for id, joint in layout.joints {
-      if gaps.has(id) { continue }
-      lower = min(lowest[joint.first.piece], lowest[joint.second.piece])
-      lowest[joint.first.piece] = lower
-      lowest[joint.second.piece] = lower
-    }
-  }
-
+  lowest = label_blocks(layout, gaps)
   pieces
     .map(block => pieces.filter(piece => lowest[piece] == block))
     .filter(block => not block.is_empty())

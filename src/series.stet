@@ -1,0 +1,46 @@
+// Finds the pairs of joints that can be the only two gaps of a useful section.
+//
+// Joints are in series if every loop through one of them passes through all of the others. They cut
+// the track into a ring of blocks, with one joint between each block and the next. So any stretch
+// of that ring has just two gaps. Any other section that has two is one that no loop passes
+// through.
+import ./forest { Forest }
+import ./layout { JointId, Layout }
+import ./reversing { Step }
+
+// Each series of two or more joints, in order around its ring.
+pub fn find_series(layout: Layout) -> List<List<Step>> {
+  every_joint = List.filled(layout.joints.size, true)
+  trees = Forest.grow(layout, every_joint, every_joint)
+
+  // Every loop is made up of the ones that these joints close, so those are the only ones to try.
+  closers = layout.joint_ids().filter(id => not trees.has_joint(layout, id))
+  labels = label_by_loops(layout, trees, closers)
+
+  var series = Map<Label?, List<Step>>()
+  for closer in closers {
+    for step in trees.loop_through(layout, closer) {
+      label = labels[step.joint]
+      if label?.last_closer == closer { series.get_or_insert(label, []).push(step) }
+    }
+  }
+
+  series.values().filter(steps => steps.size > 1)
+}
+
+// Names a series by the last loop through it, and by its first joint on that loop.
+data Label { last_closer: JointId, first_joint: JointId }
+
+// Two joints get the same label just if they're on the same loops. It's none if they're on none.
+fn label_by_loops(layout: Layout, trees: Forest, closers: [JointId]) -> List<Label?> {
+  var labels = List<Label?>.filled(layout.joints.size, none)
+  for closer in closers {
+    var new_by_old = Map<Label?, Label>()
+    for step in trees.loop_through(layout, closer) {
+      fresh = Label { last_closer: closer, first_joint: step.joint }
+      labels[step.joint] = new_by_old.get_or_insert(labels[step.joint], fresh)
+    }
+  }
+
+  labels
+}
