@@ -194,6 +194,60 @@ test "propose keeps a plan that fits, and warns of one that's too short" with sc
   })
 }
 
+test "propose takes in a turnout and its spur, if the plain track is too short" with scenarios {
+  with_tool(() => {
+    layout = """
+      turnout west east points
+      track left right cut1 cut2 spur
+      buffer stop
+      join west.1   left.1   A-A
+      join left.2   east.2   A-A
+      join east.1   right.1  A-A
+      join right.2  west.2   A-A
+      join west.3   cut1.1   A-A
+      join cut1.2   points.1 A-A
+      join points.2 cut2.1   A-A
+      join cut2.2   east.3   A-B
+      join points.3 spur.1   A-A
+      join spur.2   stop.1   A-A
+      length 200 left right
+      length 20 west east points
+      length 40 cut1
+      length 50 cut2 spur
+      train 100
+      """
+    expect run_command("propose -", input: layout) == CommandResult {
+      stdout: "section points cut1 cut2 spur stop\ngap cut1.1  # where it meets west.3\n"
+        + "gap cut2.2  # where it meets east.3\n",
+    }
+  })
+}
+
+test "propose takes in the tail of a wye of turnouts alone" with scenarios {
+  with_tool(() => {
+    layout = """
+      turnout west east apex
+      track oval tail
+      buffer stop
+      join west.1 oval.1 A-A
+      join oval.2 east.1 A-B
+      join west.2 east.2 A-B
+      join west.3 apex.2 A-B
+      join east.3 apex.3 A-B
+      join apex.1 tail.1 A-A
+      join tail.2 stop.1 A-A
+      length 20 west east apex
+      length 400 oval
+      length 150 tail
+      train 120
+      """
+    expect run_command("propose -", input: layout) == CommandResult {
+      stdout: "section apex tail stop\ngap apex.2  # where it meets west.3\n"
+        + "gap apex.3  # where it meets east.3\n",
+    }
+  })
+}
+
 test "with a train, a piece that has no length is refused" with scenarios {
   with_tool(() => {
     write_file("partial", balloon_with_train(50).replace("30 north bend south", "30 north south"))

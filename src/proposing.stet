@@ -1,5 +1,5 @@
 // Proposes sections to isolate.
-import ./checking { find_wiring_faults }
+import ./checking { find_faults, find_wiring_faults }
 import ./conflicts { are_clashes, find_conflicts }
 import ./fitting { Bridge, find_bridges }
 import ./layout { Joint, JointId, Layout, PieceId }
@@ -7,6 +7,7 @@ import ./plan { Plan, SectionId, can_be_wired, has_polarity, is_safe }
 import ./reversing { Step, is_reversing }
 import ./runs { Runs }
 import ./sections { drop_needless_sections }
+import ./stretches { plan_stretches }
 
 // This joint joins a piece to itself with its rails crossed. A section needs two gaps, and that
 // path has only one joint.
@@ -18,8 +19,14 @@ pub data TooShort { plan: Plan, bridges: List<Bridge> }
 pub fn propose(layout: Layout) -> Plan {
   plan = propose_without_train(layout)
   bridges = find_bridges(layout, plan)
-  if not bridges.is_empty() { fail TooShort { plan, bridges } }
-  plan
+  if bridges.is_empty() { return plan }
+
+  // The search is only tested, so its answer has to pass the check, which is proved.
+  if plan_stretches(layout, plan.gaps) is some(other) and find_faults(layout, other).is_empty() {
+    return other
+  }
+
+  fail TooShort { plan, bridges }
 }
 
 fn propose_without_train(layout: Layout) -> Plan {

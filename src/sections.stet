@@ -52,7 +52,7 @@ pub spec fn needs_more_gaps(layout: Layout, gaps: Set<JointId>, fault: Fault) ->
   }
 }
 
-fn section_per_block(layout: Layout, gaps: Set<JointId>) -> Plan {
+pub fn section_per_block(layout: Layout, gaps: Set<JointId>) -> Plan {
   claim never panics
   claim identical(result.gaps, gaps) and cuts_off_every_section(layout, result)
   claim is_finest(layout, result)

@@ -1,0 +1,89 @@
+import ./reading { read_layout }
+import ./samples {
+  bridges_by_model, distances_by_model, is_safe_by_model, random_layout, section_names, shorts,
+  with_lengths,
+}
+
+fn planned(text: Str) -> List<Text>? {
+  layout = read_layout(text)
+  section_names(layout, try plan_stretches(layout, Set()))
+}
+
+test "a section leaves enough of a ring outside it, as well as inside" {
+  ring = """
+    track a b c d
+    join a.2 b.1 A-A
+    join b.2 c.1 A-A
+    join c.2 d.1 A-A
+    join d.2 a.1 A-B
+    length 10 a b
+    length 15 c d
+    """
+  expect planned("{ring}\ntrain 24") is some(["a d" | "b c"])
+  expect planned("{ring}\ntrain 25") is none
+}
+
+test "an open end counts as a turnout" {
+  (stopped, section) = each(("east", "east stop"), ("west", "west stop"))
+  expect planned("""
+    turnout east west
+    buffer stop
+    join east.2 west.2 A-A
+    join east.3 west.3 A-B
+    join {stopped}.1 stop.1 A-A
+    length 20 east west
+    train 100
+    """)
+    == [section]
+}
+
+fn plan_with(layout: Layout, sections: [List<PieceId>]) -> Plan {
+  var plan = Plan {}
+  for section, pieces in sections {
+    for piece in pieces { plan.section_of[piece] = section }
+  }
+
+  plan.gaps = Set.of(layout.joint_ids().filter(id => plan.is_border(layout.joints[id])))
+  plan
+}
+
+// Tries every set of pieces, whether they touch or not.
+fn fitting_two_gap_sections(layout: Layout) -> List<List<PieceId>> {
+  pieces = List<PieceId>.filled_by(layout.pieces.size, piece => piece)
+  distances = distances_by_model(layout)
+  List
+    .filled_by(1 << pieces.size, bits => pieces.filter(piece => ((bits >> piece) & 1) == 1))
+    .filter(section => {
+      plan = plan_with(layout, [section])
+      plan.gaps.size == 2 and bridges_by_model(layout, distances, plan).is_empty()
+    })
+}
+
+fn turnouts_in(layout: Layout, pieces: [PieceId]) -> Int {
+  pieces.count(piece => layout.pieces[piece].kind.end_count > 2)
+    + layout.open_ends().count(end => pieces.has(end.piece))
+}
+
+// Small layouts that have a conflict.
+fn trial_layouts() -> List<Layout> {
+  List
+    .filled_by(20_000, seed => with_lengths(random_layout(seed, 9), seed))
+    .filter(layout => shorts(layout, _ => true))
+}
+
+test "if one section would do, the plan has just one, with as few turnouts as can be" {
+  var found_count = 0
+  for layout in trial_layouts() {
+    enough = fitting_two_gap_sections(layout)
+      .filter(section => is_safe_by_model(layout, plan_with(layout, [section])))
+    fewest = enough.map(section => turnouts_in(layout, section)).min() else continue
+    plan = try plan_stretches(layout, Set())
+    expect plan.sections(layout) is [section]
+      and enough.has(section)
+      and turnouts_in(layout, section) == fewest
+      and plan.gaps == plan_with(layout, [section]).gaps
+    found_count += 1
+  }
+
+  expect found_count > 1000
+}
