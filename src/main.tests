@@ -248,6 +248,27 @@ test "propose takes in the tail of a wye of turnouts alone" with scenarios {
   })
 }
 
+test "propose takes in a siding, and finds several sections if one won't do" with scenarios {
+  with_tool(() => {
+    write_file("siding", siding_text)
+    result = run_command("propose siding")
+    expect result == CommandResult {
+      stdout: """
+        section in out lead1 near far lead2
+        gap lead1.1  # where it meets upper.1
+        gap lead2.2  # where it meets lower.2
+
+        section east
+        gap east.1  # where it meets lower.1
+        gap east.2  # where it meets upper.2
+
+        """,
+    }
+
+    expect run_command("check siding -", input: result.stdout).exit_code == 0
+  })
+}
+
 test "with a train, a piece that has no length is refused" with scenarios {
   with_tool(() => {
     write_file("partial", balloon_with_train(50).replace("30 north bend south", "30 north south"))

@@ -2,8 +2,8 @@ import random
 import ./layout { End }
 import ./reading { read_layout }
 import ./samples {
-  add_run, balloon, dogbone, is_safe_by_model, needs_every_section, oval, random_layout,
-  section_names, shorts, staging, wye,
+  add_run, balloon, bridges_by_model, distances_by_model, dogbone, is_safe_by_model,
+  needs_every_section, oval, random_layout, section_names, shorts, staging, with_lengths, wye,
 }
 import ./sections { choose_sections }
 
@@ -143,4 +143,61 @@ test "if a proposal's sections are all plain track, no other sections would spar
   }
 
   expect tried > 500
+}
+
+test "with a train, the usual plan stands if it fits, and no other is given unless that fits" {
+  var kept_count = 0, changed_count = 0, too_short_count = 0
+  for seed in 0..4000 {
+    unmeasured = random_layout(seed, 14)
+    layout = with_lengths(unmeasured, seed)
+    usual = propose(unmeasured) catch Incurable(error) {
+      expect propose(layout) fails Incurable(again) and again == error
+      continue
+    }
+
+    distances = distances_by_model(layout)
+    bridges = bridges_by_model(layout, distances, usual)
+    plan = propose(layout) catch TooShort(error) {
+      expect not bridges.is_empty() and error == TooShort { plan: usual, bridges }
+      expect plan_stretches(layout, usual.gaps) is none
+      too_short_count += 1
+      continue
+    }
+
+    expect is_safe_by_model(layout, plan) and bridges_by_model(layout, distances, plan).is_empty()
+    expect (plan == usual) == bridges.is_empty()
+    if plan != usual { changed_count += 1 } else if plan != Plan {} { kept_count += 1 }
+  }
+
+  expect kept_count > 100 and changed_count > 50 and too_short_count > 500
+}
+
+test "a short loop elsewhere doesn't move a dogbone's sections from its ends to its crossovers" {
+  var text = """
+    turnout left right
+    track west east
+    buffer stop
+    join left.1 stop.1 A-A
+    join left.2 right.2 A-A
+    join left.3 right.3 A-B
+    turnout beyond
+    join right.1 beyond.1 A-A
+    join up0.1 west.1 A-A
+    join west.2 down0.1 A-A
+    join up2.2 east.1 A-A
+    join east.2 down2.2 A-A
+    length 100 west east
+    length 10 left right beyond
+    train 50
+
+    """
+  for at in 0..3 {
+    text += "turnout up{at} down{at}\ntrack a{at} b{at}\nlength 60 up{at} down{at} a{at} b{at}\n"
+    text += "join up{at}.3 a{at}.1 A-A\njoin a{at}.2 b{at}.1 A-A\njoin b{at}.2 down{at}.3 A-B\n"
+    if at > 0 {
+      text += "join up{at - 1}.2 up{at}.1 A-A\njoin down{at - 1}.2 down{at}.1 A-A\n"
+    }
+  }
+
+  expect proposed(read_layout(text)) == ["left stop", "west", "east"]
 }

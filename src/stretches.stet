@@ -30,8 +30,32 @@ pub fn plan_stretches(layout: Layout, usual_gaps: Set<JointId>) -> Plan? {
   }
 
   stretches.sort_by(stretch => stretch.rank)
-  single = try stretches.first_where(stretch => stretch.cures_all)
-  plan_of(layout, [single])
+  if stretches.first_where(stretch => stretch.cures_all) is some(single) {
+    return plan_of(layout, [single])
+  }
+
+  plan_of(layout, try needed_stretches(layout, stretches))
+}
+
+// Begins with a cut in each stretch's series, and closes each one that can be, from the worst up.
+// So each that's left is needed, and no better one could take its place. None of them overlap,
+// since of two stretches that do, one cures all that the other does. It's none if all of them won't
+// do.
+fn needed_stretches(layout: Layout, best_first: [Stretch]) -> List<Stretch>? {
+  cuts = Set.of(best_first.map(stretch => stretch.exit))
+  var wiring = Wiring.new(), needed = List<Stretch>()
+  for id, joint in layout.joints {
+    if cuts.has(id) { continue }
+    if wiring.clashes_at(joint) { return none }
+    wiring.connect(joint)
+  }
+
+  for stretch in reverse best_first {
+    joint = layout.joints[stretch.exit]
+    if wiring.clashes_at(joint) { needed.push(stretch) } else { wiring.connect(joint) }
+  }
+
+  needed
 }
 
 fn best_stretch(layout: Layout, train: Length, series: [Step], is_new_series: Bool) -> Stretch? {

@@ -1,7 +1,7 @@
 import ./reading { read_layout }
 import ./samples {
-  bridges_by_model, distances_by_model, is_safe_by_model, random_layout, section_names, shorts,
-  with_lengths,
+  bridges_by_model, distances_by_model, is_safe_by_model, needs_every_section, random_layout,
+  section_names, shorts, with_lengths,
 }
 
 fn planned(text: Str) -> List<Text>? {
@@ -86,4 +86,52 @@ test "if one section would do, the plan has just one, with as few turnouts as ca
   }
 
   expect found_count > 1000
+}
+
+fn overlaps(sections: [List<PieceId>], pieces: [PieceId]) -> Bool {
+  sections.any(section => section.any(piece => pieces.has(piece)))
+}
+
+// Tries every way to add some of the options to the sections that are chosen so far.
+fn can_be_cured(layout: Layout, chosen: [List<PieceId>], options: [List<PieceId>]) -> Bool {
+  if is_safe_by_model(layout, plan_with(layout, chosen)) { return true }
+  for at, option in options {
+    if not overlaps(chosen, option) and can_be_cured(layout, chosen + [option], options[at + 1..]) {
+      return true
+    }
+  }
+
+  false
+}
+
+test "there's a plan just if two-gap sections would do, and none of its sections can be bettered" {
+  var several_count = 0, none_count = 0
+  for layout in trial_layouts() {
+    options = fitting_two_gap_sections(layout)
+    found = plan_stretches(layout, Set())
+    expect (found is not none) == can_be_cured(layout, [], options)
+    plan = found else {
+      none_count += 1
+      continue
+    }
+
+    sections = plan.sections(layout)
+    expect plan.gaps == plan_with(layout, sections).gaps
+    expect is_safe_by_model(layout, plan) and needs_every_section(layout, plan)
+    for section in sections {
+      expect options.has(section)
+
+      others = sections.filter(other => other != section)
+      for option in options {
+        if turnouts_in(layout, option) < turnouts_in(layout, section) {
+          expect overlaps(others, option)
+            or not is_safe_by_model(layout, plan_with(layout, others + [option]))
+        }
+      }
+    }
+
+    if sections.size > 1 { several_count += 1 }
+  }
+
+  expect several_count > 100 and none_count > 1000
 }
