@@ -42,7 +42,7 @@ fn closest_gaps(layout: Layout, train: Length, gaps: [Gap]) -> Bridge? {
     distances = distances_from(layout, first.joint, closest?.distance else train)
     for second in gaps {
       if second.joint == first.joint { continue }
-      distance = distances.to(layout, second.joint) else continue
+      distance = distances.to(layout.joints[second.joint]) else continue
       if closest is some(best) and best.distance <= distance { continue }
       closest = Bridge { train, first: first.end, second: second.end, distance }
     }

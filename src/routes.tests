@@ -7,7 +7,7 @@ fn distance(layout: Layout, from: (Str, Int), to: (Str, Int), limit: Size = 1000
     layout.joint_at(End { piece, number }) else panic("that end is open")
   })
 
-  distances_from(layout, joints[0], limit).to(layout, joints[1])
+  distances_from(layout, joints[0], limit).to(layout.joints[joints[1]])
 }
 
 test "a train drives through each kind of piece by just the ways that it has" {
@@ -66,7 +66,7 @@ test "the distances are those of the slow model, as far as the limit" {
       distances = distances_from(layout, start, limit)
       for id, expected in row {
         is_near = expected is some(length) and length <= limit
-        expect distances.to(layout, id) == if is_near { expected } else { none }
+        expect distances.to(layout.joints[id]) == if is_near { expected } else { none }
         if is_near { near_count += 1 } else { far_count += 1 }
       }
     }

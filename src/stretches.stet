@@ -71,7 +71,7 @@ fn best_stretch(layout: Layout, train: Length, series: [Step], is_new_series: Bo
 
       rank.turnouts += block.turnouts
       rank.pieces_outside -= block.pieces
-      if within_reach.to(layout, exit.joint) is not none { continue }
+      if within_reach.to(layout.joints[exit.joint]) is not none { continue }
       if best is some(other) and other.rank <= rank { continue }
       best = Stretch { entry, exit: exit.joint, rank, cures_all }
     }
