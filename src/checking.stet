@@ -2,7 +2,7 @@
 part proofs/checking
 
 import ./conflicts { survey }
-import ./fitting { Bridge, find_bridges }
+import ./fitting { Bridge, find_bridges, fits, is_real_bridge }
 import ./layout { JointId, Layout, PieceId, Rail }
 import ./plan {
   Plan, can_be_wired, changes_section, cuts_off_every_section, has_polarity, is_isolated, is_safe,
@@ -18,6 +18,18 @@ pub type Fault =
 
 // Whether the sections fit the train is only asked of a plan that's safe.
 pub fn find_faults(layout: Layout, plan: Plan) -> List<Fault> {
+  claim never panics
+  claim terminates
+
+  // A plan passes if it's safe and the train can't bridge a section's gaps, and only then.
+  claim result.is_empty() == (is_safe(layout, plan) and fits(layout, plan))
+  claim if result.is_empty() { can_be_wired(layout, plan) and has_polarity(layout, plan) }
+
+  // What each fault says is true, and it's about the train just if the plan is safe.
+  claim every fault in result {
+    is_real(layout, plan, fault) and (fault is :too_short(_)) == is_safe(layout, plan)
+  }
+
   faults = find_wiring_faults(layout, plan)
   if not faults.is_empty() { return faults }
   find_bridges(layout, plan).map(bridge => Fault.too_short(bridge))
@@ -33,7 +45,7 @@ pub fn find_wiring_faults(layout: Layout, plan: Plan) -> List<Fault> {
   claim if result.is_empty() { can_be_wired(layout, plan) and has_polarity(layout, plan) }
 
   // What each fault says is true.
-  claim every fault in result { is_real(layout, plan, fault) }
+  claim every fault in result { is_real_wiring_fault(layout, plan, fault) }
 
   // A train's wheels bridge a gap, so one protects nothing unless a switch can match its two sides.
   // That's why the gaps inside a section, or on the main track, count as live.
@@ -42,7 +54,7 @@ pub fn find_wiring_faults(layout: Layout, plan: Plan) -> List<Fault> {
 
   var faults = List<Fault>()
   for id in 0..layout.joints.size {
-    invariant every fault in faults { is_real(layout, plan, fault) }
+    invariant every fault in faults { is_real_wiring_fault(layout, plan, fault) }
 
     // Without this and the next loop's last invariant, the proof is only sometimes found.
     invariant if faults.is_empty() {
@@ -53,7 +65,7 @@ pub fn find_wiring_faults(layout: Layout, plan: Plan) -> List<Fault> {
   }
 
   for at, conflict in found.conflicts {
-    invariant every fault in faults { is_real(layout, plan, fault) }
+    invariant every fault in faults { is_real_wiring_fault(layout, plan, fault) }
     invariant if faults.is_empty() { at == 0 and cuts_off_every_section(layout, plan) }
 
     crosses_gap = conflict.path.any(step => plan.gaps.has(step.joint))
@@ -70,6 +82,10 @@ pub fn find_wiring_faults(layout: Layout, plan: Plan) -> List<Fault> {
   faults
 }
 
+pub spec fn is_real_wiring_fault(layout: Layout, plan: Plan, fault: Fault) -> Bool {
+  fault is not :too_short(_) and is_real(layout, plan, fault)
+}
+
 pub spec fn is_real(layout: Layout, plan: Plan, fault: Fault) -> Bool {
   match fault {
     :missing_gap(id) => id < layout.joints.size
@@ -81,6 +97,6 @@ pub spec fn is_real(layout: Layout, plan: Plan, fault: Fault) -> Bool {
     :unswitched(path) => is_reversing(layout, path)
       and (any step in path { plan.gaps.has(step.joint) })
       and every step in path { not changes_section(plan, step) }
-    :too_short(_) => false
+    :too_short(bridge) => is_real_bridge(layout, plan, bridge)
   }
 }

@@ -4,13 +4,14 @@ import io
 import system
 import ./checking { find_faults }
 import ./conflicts { find_conflicts }
+import ./fitting { fits }
 import ./layout { Layout }
 import ./plan { Plan, is_safe }
 import ./proposing { Incurable, TooShort, propose }
 import ./reading
 import ./report
 import ./reversing { Step, is_reversing }
-import ./sections { choose_sections }
+import ./sections { choose_sections, has_passing_choice }
 
 // Finds where a model railroad's track shorts itself by looping back.
 type Command =
@@ -86,12 +87,18 @@ fn propose_plan(layout: Layout) -> Answer {
 fn check_plan(layout: Layout, written: Plan) -> Answer {
   // A plan that names a section is judged as it's written, and gaps alone by the best sections.
   spec passes = if written.section_of.is_empty() {
-    any plan: Plan { plan.gaps == written.gaps and is_safe(layout, plan) }
+    has_passing_choice(layout, written.gaps)
   } else {
-    is_safe(layout, written)
+    is_safe(layout, written) and fits(layout, written)
   }
 
   claim result.exit_code == if passes { 0 } else { 1 }
+
+  // Without a train, it makes no difference that each section has to be one block.
+  claim if layout.train is none and written.section_of.is_empty() {
+    (result.exit_code == 0)
+      == any plan: Plan { plan.gaps == written.gaps and is_safe(layout, plan) }
+  }
 
   names_sections = not written.section_of.is_empty()
   plan = if names_sections { written } else { choose_sections(layout, written.gaps) }

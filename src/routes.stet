@@ -6,6 +6,7 @@ import ./layout { End, Joint, JointId, Kind, Layout, is_end_of, is_joined_by }
 
 // A train can drive from one joint to the other, through pieces whose lengths add up to this.
 pub spec fn has_route(layout: Layout, from: Int, to: Int, length: Int) -> Bool {
+  opaque
   layout.joints.get(to) is some(joint)
     and (reaches(layout, from, joint.first, length) or reaches(layout, from, joint.second, length))
 }

@@ -2,11 +2,11 @@
 part proofs/sections
 
 import graph { UnionFind }
-import ./checking { Fault, find_wiring_faults, is_real }
-import ./fitting { find_bridges }
+import ./checking { Fault, find_wiring_faults, is_real_wiring_fault }
+import ./fitting { find_bridges, fits, section_fits }
 import ./forest { steps_from }
 import ./layout { Joint, JointId, Layout, PieceId, Rail }
-import ./plan { Plan, cuts_off_every_section, has_polarity, is_isolated, is_safe, suits }
+import ./plan { Plan, SectionId, cuts_off_every_section, has_polarity, is_isolated, is_safe, suits }
 import ./reversing { Step, agrees_at, is_reversing, is_step }
 import ./wiring { Wiring, are_matched }
 
@@ -22,22 +22,61 @@ pub fn choose_sections(layout: Layout, gaps: Set<JointId>) -> Plan {
     if other.gaps == gaps and is_safe(layout, other) { is_safe(layout, result) }
   }
 
-  // The sections are never to blame: each fault that the plan has is one that only more gaps can
-  // cure.
+  // Each section is one block, and they fit if those of any such plan that's safe do.
+  claim has_block_sections(layout, result)
+  claim if has_passing_choice(layout, gaps) { fits(layout, result) }
+
+  // The sections are never to blame for a short: each fault in the plan's wiring is one that only
+  // more gaps can cure.
   claim every fault: Fault {
-    if is_real(layout, result, fault) { needs_more_gaps(layout, gaps, fault) }
+    if is_real_wiring_fault(layout, result, fault) { needs_more_gaps(layout, gaps, fault) }
   }
 
   var plan = section_per_block(layout, gaps)
   if find_wiring_faults(layout, plan).is_empty() {
+    spec blocks = plan
     drop_short_sections(layout, edit plan)
+    spec longer = plan
     drop_needless_sections(layout, edit plan)
+    proof keeping_whole_sections(layout, blocks, longer)
+    proof keeping_whole_sections(layout, longer, plan)
     proof checking.any_polarity_shows_safety(layout, plan)
   } else {
     proof blocks_are_best(layout, plan)
   }
 
   plan
+}
+
+// Some plan with these gaps, in which each section is one block, is safe and fits.
+pub spec fn has_passing_choice(layout: Layout, gaps: Set<JointId>) -> Bool {
+  any plan: Plan { is_passing_choice(layout, gaps, plan) }
+}
+
+pub spec fn is_passing_choice(layout: Layout, gaps: Set<JointId>, plan: Plan) -> Bool {
+  plan.gaps == gaps
+    and has_block_sections(layout, plan)
+    and is_safe(layout, plan)
+    and fits(layout, plan)
+}
+
+// No section could be split in two without another gap.
+pub spec fn has_block_sections(layout: Layout, plan: Plan) -> Bool {
+  every other: Plan {
+    if other.gaps == plan.gaps and cuts_off_every_section(layout, other) {
+      splits_no_section(layout, plan, other)
+    }
+  }
+}
+
+spec fn splits_no_section(layout: Layout, plan: Plan, other: Plan) -> Bool {
+  every p in 0..layout.pieces.size {
+    every q in 0..layout.pieces.size {
+      if plan.section_of.has(p) and plan.section_of.get(p) == plan.section_of.get(q) {
+        other.section_of.get(p) == other.section_of.get(q)
+      }
+    }
+  }
 }
 
 // The fault is a reversing path that no plan with these gaps isolates, if it cuts off its sections.
@@ -55,7 +94,7 @@ pub spec fn needs_more_gaps(layout: Layout, gaps: Set<JointId>, fault: Fault) ->
 pub fn section_per_block(layout: Layout, gaps: Set<JointId>) -> Plan {
   claim never panics
   claim identical(result.gaps, gaps) and cuts_off_every_section(layout, result)
-  claim is_finest(layout, result)
+  claim is_finest(layout, result) and are_all_blocks(layout, result)
 
   var blocks = UnionFind.new()
   for id, joint in layout.joints {
@@ -85,12 +124,23 @@ pub fn section_per_block(layout: Layout, gaps: Set<JointId>) -> Plan {
 // Returns all of the sections that don't fit to the main track, unless that causes a short. A
 // section's gaps are the same whether its neighbors are sections or not, so the others still fit.
 fn drop_short_sections(layout: Layout, edit plan: Plan) {
+  proved require has_polarity(layout, plan) and are_all_blocks(layout, plan)
+
+  claim never panics
+  claim terminates
+  claim has_polarity(layout, plan) and keeps_whole_sections(layout, old plan, plan)
+  claim if has_passing_choice(layout, (old plan).gaps) { fits(layout, plan) }
+
   bridges = find_bridges(layout, plan)
   if bridges.is_empty() { return }
 
   too_short = Set.of(bridges.filter_map(bridge => plan.section_of.get(bridge.first.piece)))
   rest = Plan { ..plan, section_of: plan.section_of.filter((_, id) => not too_short.has(id)) }
-  if find_wiring_faults(layout, rest).is_empty() { plan = rest }
+  faults = find_wiring_faults(layout, rest)
+  prove keeps_fitting_sections(layout, plan, rest)
+  proof fitting_sections_fit(layout, plan, rest)
+  proof if faults.first() is some(fault) { fitting_blocks_are_best(layout, plan, rest, fault) }
+  if faults.is_empty() { plan = rest }
 }
 
 // Returns each section to the main track if that causes no short, and leaves the gaps alone. It
@@ -104,12 +154,14 @@ pub fn drop_needless_sections(layout: Layout, edit plan: Plan) {
   claim terminates
   claim identical(plan.gaps, old plan.gaps)
   claim has_polarity(layout, plan) and has_no_new_border(layout, old plan, plan)
+  claim keeps_whole_sections(layout, old plan, plan)
 
   var wiring = wire_up(layout, plan), sections = plan.sections(layout)
   sections.sort_by(pieces => (-turnout_count(layout, pieces), -pieces.size))
   for pieces in sections {
     invariant identical(plan.gaps, old plan.gaps)
     invariant has_polarity(layout, plan) and has_no_new_border(layout, old plan, plan)
+    invariant keeps_whole_sections(layout, old plan, plan)
     invariant is_wiring_of(layout, plan, wiring)
     invariant every others in sections { is_whole(layout, plan, others) }
 
@@ -121,6 +173,7 @@ pub fn drop_needless_sections(layout: Layout, edit plan: Plan) {
     connect_exits(layout, edit wiring, exits)
     return_to_main(edit plan, pieces)
     proof dropping_is_harmless(layout, before, wiring_before, pieces, exits, plan, wiring)
+    proof dropping_keeps_whole_sections(layout, old plan, before, pieces, plan)
   }
 }
 

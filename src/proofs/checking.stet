@@ -65,6 +65,6 @@ proof fn entries_match_exits(layout: Layout, plan: Plan, path: [Step], section: 
 }
 
 proof fn fault_shows_danger(layout: Layout, plan: Plan, fault: Fault) {
-  require is_real(layout, plan, fault)
+  require is_real_wiring_fault(layout, plan, fault)
   claim not is_safe(layout, plan)
 }
