@@ -59,7 +59,12 @@ pub fn find_conflicts(layout: Layout) -> List<Conflict> {
 pub fn propose(layout: Layout) -> Plan fails Incurable | TooShort {
   claim never panics
   claim terminates
-  claim succeeds == any plan: Plan { plans.is_safe(layout, plan) }
+  claim (fails Incurable(_)) == every plan: Plan { not plans.is_safe(layout, plan) }
+  claim if layout.train is none {
+    succeeds == any plan: Plan { plans.is_safe(layout, plan) }
+  }
+
+  claim succeeds == (proposing.propose(layout) succeeds)
   claim if succeeds { result == proposing.propose(layout) }
 
   proposing.propose(layout)

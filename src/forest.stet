@@ -169,6 +169,7 @@ pub fn Forest.loop_through(self, layout: Layout, id: JointId) -> List<Step> {
   claim terminates
   claim result.size < 2 * layout.pieces.size
   claim any step in result { step.joint == id }
+  claim every step in result { is_step(layout, step) }
   claim every step in result { step.joint < @is_live.size and @is_live[step.joint] }
   claim if not agrees_at(layout, @polarity, id) { is_reversing(layout, result) }
 

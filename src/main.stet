@@ -68,7 +68,11 @@ fn list_conflicts(layout: Layout) -> Answer {
 
 fn propose_plan(layout: Layout) -> Answer {
   claim succeeds == any plan: Plan { is_safe(layout, plan) }
-  claim if succeeds { result.exit_code == 0 }
+  claim if succeeds {
+    result.exit_code == if propose(layout) succeeds { 0 } else { 1 }
+  }
+
+  claim if succeeds and layout.train is none { result.exit_code == 0 }
 
   plan = propose(layout) catch e {
     match e {

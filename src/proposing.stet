@@ -1,7 +1,7 @@
 // Proposes sections to isolate.
 import ./checking { find_faults, find_wiring_faults }
 import ./conflicts { are_clashes, find_conflicts }
-import ./fitting { Bridge, find_bridges }
+import ./fitting { Bridge, find_bridges, fits, is_real_bridge }
 import ./layout { Joint, JointId, Layout, PieceId }
 import ./plan { Plan, SectionId, can_be_wired, has_polarity, is_safe }
 import ./reversing { Step, is_reversing }
@@ -17,6 +17,30 @@ pub data Incurable { joint: JointId }
 pub data TooShort { plan: Plan, bridges: List<Bridge> }
 
 pub fn propose(layout: Layout) -> Plan {
+  claim never panics
+  claim terminates
+
+  // Every proposal passes the check.
+  claim if succeeds {
+    is_safe(layout, result) and can_be_wired(layout, result) and fits(layout, result)
+  }
+
+  // A layout without conflicts gets no gaps.
+  claim if every path: List<Step> { not is_reversing(layout, path) } {
+    succeeds and result.gaps.is_empty() and result.section_of.is_empty()
+  }
+
+  // It has no plan to offer just if none would be safe.
+  claim (fails Incurable(_)) == every plan: Plan { not is_safe(layout, plan) }
+
+  // One that's too short is still safe, and what's said of it is true.
+  claim if fails TooShort(error) {
+    is_safe(layout, error.plan)
+      and not fits(layout, error.plan)
+      and not error.bridges.is_empty()
+      and every bridge in error.bridges { is_real_bridge(layout, error.plan, bridge) }
+  }
+
   plan = propose_without_train(layout)
   bridges = find_bridges(layout, plan)
   if bridges.is_empty() { return plan }

@@ -6,26 +6,43 @@
 // through.
 import ./forest { Forest }
 import ./layout { JointId, Layout }
-import ./reversing { Step }
+import ./reversing { Step, is_step }
 
 // Each series of two or more joints, in order around its ring.
 pub fn find_series(layout: Layout) -> List<List<Step>> {
+  claim never panics
+  claim terminates
+  claim every steps in result { are_steps(layout, steps) }
+
   every_joint = List.filled(layout.joints.size, true)
   trees = Forest.grow(layout, every_joint, every_joint)
 
   // Every loop is made up of the ones that these joints close, so those are the only ones to try.
-  closers = layout.joint_ids().filter(id => not trees.has_joint(layout, id))
+  var closers = List<JointId>()
+  for id in 0..layout.joints.size {
+    if not trees.has_joint(layout, id) { closers.push(id) }
+  }
+
   labels = label_by_loops(layout, trees, closers)
 
-  var series = Map<Label?, List<Step>>()
+  var series = Map<Label, List<Step>>()
   for closer in closers {
+    invariant every _, steps in series { are_steps(layout, steps) }
+
     for step in trees.loop_through(layout, closer) {
-      label = labels[step.joint]
-      if label?.last_closer == closer { series.get_or_insert(label, []).push(step) }
+      invariant every _, steps in series { are_steps(layout, steps) }
+
+      if labels[step.joint] is some(label) and label.last_closer == closer {
+        series.get_or_insert(label, []).push(step)
+      }
     }
   }
 
   series.values().filter(steps => steps.size > 1)
+}
+
+pub spec fn are_steps(layout: Layout, steps: [Step]) -> Bool {
+  every step in steps { is_step(layout, step) }
 }
 
 // Names a series by the last loop through it, and by its first joint on that loop.
@@ -33,6 +50,13 @@ data Label { last_closer: JointId, first_joint: JointId }
 
 // Two joints get the same label just if they're on the same loops. It's none if they're on none.
 fn label_by_loops(layout: Layout, trees: Forest, closers: [JointId]) -> List<Label?> {
+  proved require trees.spans(layout)
+  proved require every id in closers { id < trees.is_live.size and trees.is_live[id] }
+
+  claim never panics
+  claim terminates
+  claim result.size == layout.joints.size
+
   var labels = List<Label?>.filled(layout.joints.size, none)
   for closer in closers {
     var new_by_old = Map<Label?, Label>()

@@ -9,24 +9,33 @@ import ./plan { Plan }
 import ./reversing { Step }
 import ./routes { distances_from }
 import ./sections { section_per_block }
-import ./series { find_series }
+import ./series { are_steps, find_series }
 import ./wiring { Wiring }
 
 // A section that fits, and has no conflict inside it.
 data Stretch { entry: Step, exit: JointId, rank: Rank, cures_all: Bool }
 
-// The lowest is best. An open end counts as a turnout, since more track may lie beyond it.
-data Rank { turnouts: Int, is_new_series: Bool, pieces_outside: Int }
+// The lowest is best.
+data Rank { turnouts: i128, is_new_series: Bool, pieces_outside: i128 }
 
 Rank is Ordered
 
 // It's none if no such sections would do. Ties go to the series that have one of `usual_gaps`.
 pub fn plan_stretches(layout: Layout, usual_gaps: Set<JointId>) -> Plan? {
+  claim never panics
+  claim terminates
+
   train = try layout.train
+  turnouts = List.filled_by(layout.pieces.size, piece => count_turnouts(layout, piece))
   var stretches = List<Stretch>()
   for series in find_series(layout) {
+    invariant every stretch in stretches { stretch.exit < layout.joints.size }
+
     is_new_series = not series.any(step => usual_gaps.has(step.joint))
-    if best_stretch(layout, train, series, is_new_series) is some(best) { stretches.push(best) }
+    blocks = cut_into_blocks(layout, turnouts, series)
+    if best_stretch(layout, train, series, blocks, is_new_series) is some(best) {
+      stretches.push(best)
+    }
   }
 
   stretches.sort_by(stretch => stretch.rank)
@@ -42,6 +51,10 @@ pub fn plan_stretches(layout: Layout, usual_gaps: Set<JointId>) -> Plan? {
 // since of two stretches that do, one cures all that the other does. It's none if all of them won't
 // do.
 fn needed_stretches(layout: Layout, best_first: [Stretch]) -> List<Stretch>? {
+  proved require every stretch in best_first { stretch.exit < layout.joints.size }
+
+  claim never panics
+
   cuts = Set.of(best_first.map(stretch => stretch.exit))
   var wiring = Wiring.new(), needed = List<Stretch>()
   for id, joint in layout.joints {
@@ -58,14 +71,28 @@ fn needed_stretches(layout: Layout, best_first: [Stretch]) -> List<Stretch>? {
   needed
 }
 
-fn best_stretch(layout: Layout, train: Length, series: [Step], is_new_series: Bool) -> Stretch? {
-  blocks = cut_into_blocks(layout, series)
+fn best_stretch(
+  layout: Layout,
+  train: Length,
+  series: [Step],
+  blocks: [Block],
+  is_new_series: Bool,
+) -> Stretch? {
+  proved require layout.train is not none and are_steps(layout, series)
+  proved require blocks.size == layout.pieces.size
+
+  claim never panics
+  claim terminates
+  claim if result is some(stretch) { stretch.exit < layout.joints.size }
+
   cures_all = not blocks.any(block => block.has_conflict)
   var best: Stretch? = none
   for at, entry in series {
     within_reach = distances_from(layout, entry.joint, train)
     var rank = Rank { turnouts: 0, is_new_series, pieces_outside: layout.pieces.size }
-    for exit in series[at + 1..] + series[..at] {
+    for passed, exit in series[at + 1..] + series[..at] {
+      invariant rank.turnouts <= passed * (1 << 56) and rank.pieces_outside >= -passed * (1 << 56)
+
       block = blocks[exit.from]
       if block.has_conflict { break }
 
@@ -80,29 +107,43 @@ fn best_stretch(layout: Layout, train: Length, series: [Step], is_new_series: Bo
   best
 }
 
-data Block { turnouts: Int = 0, pieces: Int = 0, has_conflict: Bool = false }
+// An open end counts as a turnout, since more track may lie beyond it.
+fn count_turnouts(layout: Layout, piece: PieceId) -> u8 {
+  open_ends = layout.ends_of(piece).count(end => layout.joint_at(end) is none)
+  u8(open_ends + Int(layout.pieces[piece].kind.has_branches()))
+}
+
+data Block { turnouts: Size = 0, pieces: Size = 0, has_conflict: Bool = false }
 
 // For each piece, what's in its block once the joints of the series are cut.
-fn cut_into_blocks(layout: Layout, series: [Step]) -> List<Block> {
-  cuts = Set.of(series.map(step => step.joint))
-  var groups = UnionFind.new(), wiring = Wiring.new(), clashes = List<PieceId>()
-  var open_ends = layout.pieces.map(piece => piece.kind.end_count)
-  for id, joint in layout.joints {
-    open_ends[joint.first.piece] -= 1
-    open_ends[joint.second.piece] -= 1
-    if cuts.has(id) { continue }
+fn cut_into_blocks(layout: Layout, turnouts: [u8], series: [Step]) -> List<Block> {
+  proved require turnouts.size == layout.pieces.size
 
+  claim never panics
+  claim result.size == layout.pieces.size
+
+  cuts = Set.of(series.map(step => step.joint))
+  var groups = UnionFind.new(), wiring = Wiring.new()
+  var has_clash = List.filled(layout.pieces.size, false)
+  for id, joint in layout.joints {
+    if cuts.has(id) { continue }
     _ = groups.union(joint.first.piece, joint.second.piece)
-    if wiring.clashes_at(joint) { clashes.push(joint.first.piece) } else { wiring.connect(joint) }
+    if wiring.clashes_at(joint) {
+      has_clash[joint.first.piece] = true
+    } else {
+      wiring.connect(joint)
+    }
   }
 
   labels = groups.labels(layout.pieces.size)
   var blocks = List.filled(layout.pieces.size, Block {})
-  for piece in clashes { blocks[labels[piece]].has_conflict = true }
-  for id, piece in layout.pieces {
-    edit block = blocks[labels[id]]
-    block.turnouts += Int(piece.kind.has_branches()) + open_ends[id]
-    block.pieces += 1
+  for piece, label in labels {
+    invariant blocks.size == labels.size
+    invariant every block in blocks { block.turnouts <= 255 * piece and block.pieces <= piece }
+
+    blocks[label].turnouts += turnouts[piece]
+    blocks[label].pieces += 1
+    if has_clash[piece] { blocks[label].has_conflict = true }
   }
 
   labels.map(label => blocks[label])
