@@ -1,0 +1,88 @@
+#!/bin/sh
+# With a train, each command has ten seconds for a layout of 1,000 pieces.
+set -eu
+
+# One reversing ring, where any two joints could be the gaps. Only halving it leaves room for the
+# train both inside the section and outside.
+awk 'BEGIN {
+  for (i = 0; i < 1000; i++) {
+    print "track t" i
+    print "length 1000 t" i
+    print "join t" i ".2 t" (i + 1) % 1000 ".1", i ? "A-A" : "A-B"
+  }
+  print "train 499999"
+}' > ring
+
+# A double line of slips with one twist in it. Each two joints side by side could be the gaps, and
+# the train reaches all of the others. The shorter side of the twist has the fewest turnouts.
+awk 'BEGIN {
+  for (i = 0; i < 1000; i++) {
+    print "slip s" i
+    print "length 20 s" i
+    if (i > 0) print "join s" i - 1 ".3 s" i ".1 A-A"
+    if (i > 0) print "join s" i - 1 ".4 s" i ".2", i == 300 ? "A-B" : "A-A"
+  }
+  print "train 1000000"
+}' > slips
+
+# A line of wyes that are made of turnouts alone. Each needs a section of its own, with its tail.
+awk 'BEGIN {
+  for (i = 0; i < 200; i++) {
+    print "turnout west" i, "east" i, "apex" i
+    print "track tail" i
+    print "buffer stop" i
+    print "length 20 west" i, "east" i, "apex" i, "tail" i
+    print "join west" i ".2 east" i ".2 A-B"
+    print "join west" i ".3 apex" i ".2 A-B"
+    print "join east" i ".3 apex" i ".3 A-B"
+    print "join apex" i ".1 tail" i ".1 A-A"
+    print "join tail" i ".2 stop" i ".1 A-A"
+    if (i > 0) print "join east" i - 1 ".1 west" i ".1 A-B"
+  }
+  print "train 1000000"
+}' > wyes
+
+# Runs the program, saves what it prints in the file out, and checks its exit code.
+expect_exit() {
+  expected_code=$1
+  shift
+  code=0
+  timeout 10 "$PROGRAM" "$@" > out || code=$?
+  [ "$code" != 124 ] || { echo "$*: took too long"; exit 1; }
+  [ "$code" = "$expected_code" ] || { echo "$*: expected $expected_code, but got $code"; exit 1; }
+}
+
+expect_count() {
+  count=$(grep -c "$1" out || true)
+  [ "$count" = "$2" ] || { echo "expected $2 lines with '$1', but got $count"; exit 1; }
+}
+
+# The proposal has this many sections of this many pieces, and passes with or without them named.
+try_layout() {
+  expect_exit 0 propose "$1"
+  expect_count '^section' "$2"
+  expect_count '^gap' $((2 * $2))
+  sizes=$(awk '/^section/ { print NF - 1 }' out | sort -u)
+  [ "$sizes" = "$3" ] || { echo "$1: expected sections of $3 pieces, but got $sizes"; exit 1; }
+
+  mv out plan
+  grep '^gap' plan > gaps
+  for file in plan gaps; do
+    expect_exit 0 check "$1" "$file"
+    expect_count '^Switch' "$2"
+  done
+}
+
+try_layout ring 1 500
+try_layout slips 1 300
+try_layout wyes 200 3
+
+sed 's/^train .*/train 500000/' ring > tight
+expect_exit 1 propose tight
+expect_count '^# Too short' 1
+
+# Every other slip is in one section, which has a gap at every joint.
+awk '/^join/ { print "gap", $2 } /^slip s[0-9]*[02468]$/ { names = names " " $2 }
+  END { print "section" names }' slips > plan
+expect_exit 1 check slips plan
+expect_count '^Too short: a train of 1000000 bridges s0.3 and s2.1, which are 20 apart.$' 1
