@@ -62,3 +62,36 @@ fn main() {
   }
 }
 END
+
+# The same for lengths, in a balloon loop that's too short for the train.
+expect_output 'loop needs a length
+0 is no length
+2 gaps, 90 apart
+a train of 90 bridges loop.1 and loop.2' <<'END'
+import rail/polarity {
+  Bridge, End, Layout, Length, LengthError, TooShort, find_faults, propose,
+}
+
+fn main() {
+  var layout = Layout.new()
+  fork = layout.add_piece("fork", :turnout, length: 20)
+  balloon = layout.add_piece("loop", :track)
+  layout.join(End { piece: fork, number: 2 }, :a, End { piece: balloon, number: 1 }, :a)
+  layout.join(End { piece: balloon, number: 2 }, :a, End { piece: fork, number: 3 }, :b)
+  layout.set_train(90) catch LengthError(error) {
+    if error is :no_length(name) { Console.print("{name} needs a length") }
+  }
+
+  if Length.of(0) is none { Console.print("0 is no length") }
+  layout.set_length(balloon, 90)
+  layout.set_train(90)
+  _ = propose(layout) catch TooShort(error) {
+    closest: Bridge = error.bridges[0]
+    Console.print("{error.plan.gaps.size} gaps, {closest.distance} apart")
+    if find_faults(layout, error.plan) is [:too_short(bridge)] {
+      ends = "{layout.end_name(bridge.first)} and {layout.end_name(bridge.second)}"
+      Console.print("a train of {bridge.train} bridges {ends}")
+    }
+  }
+}
+END
