@@ -4,7 +4,7 @@ import ./conflicts { find_conflicts }
 import ./layout { End }
 import ./proposing { propose }
 import ./reading { read_plan }
-import ./samples { is_safe_by_model, random_layout, section_names }
+import ./samples { is_safe_by_model, random_layout, section_names, with_lengths }
 
 test "a printed proposal reads back as the same plan" {
   for seed in 0..500 {
@@ -13,6 +13,25 @@ test "a printed proposal reads back as the same plan" {
     reread = read_plan(layout, proposal(layout, plan))
     expect reread.gaps == plan.gaps and reread.sections(layout) == plan.sections(layout)
   }
+}
+
+test "with a train, a printed proposal passes the check, or gets just the lines that it warned of" {
+  var passed_count = 0, warned_count = 0
+  for seed in 0..2000 {
+    layout = with_lengths(random_layout(seed, 14), seed)
+    text = proposal(layout, propose(layout)) catch e {
+      TooShort(error) = e else continue
+      short_proposal(layout, error)
+    }
+
+    plan = read_plan(layout, text)
+    warnings = text.lines().filter(line => line.starts_with("# Too short"))
+    faults = find_faults(layout, plan).map(fault => "# {describe_fault(layout, plan, fault)}")
+    expect faults.join("\n") == warnings.join("\n")
+    if not faults.is_empty() { warned_count += 1 } else if plan != Plan {} { passed_count += 1 }
+  }
+
+  expect passed_count > 100 and warned_count > 100
 }
 
 // The last line of every answer, worked out from the joints alone.
