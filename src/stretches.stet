@@ -29,8 +29,6 @@ pub fn plan_stretches(layout: Layout, usual_gaps: Set<JointId>) -> Plan? {
   turnouts = List.filled_by(layout.pieces.size, piece => count_turnouts(layout, piece))
   var stretches = List<Stretch>()
   for series in find_series(layout) {
-    invariant every stretch in stretches { stretch.exit < layout.joints.size }
-
     is_new_series = not series.any(step => usual_gaps.has(step.joint))
     blocks = cut_into_blocks(layout, turnouts, series)
     if best_stretch(layout, train, series, blocks, is_new_series) is some(best) {
@@ -90,9 +88,7 @@ fn best_stretch(
   for at, entry in series {
     within_reach = distances_from(layout, entry.joint, train)
     var rank = Rank { turnouts: 0, is_new_series, pieces_outside: layout.pieces.size }
-    for passed, exit in series[at + 1..] + series[..at] {
-      invariant rank.turnouts <= passed * (1 << 56) and rank.pieces_outside >= -passed * (1 << 56)
-
+    for exit in series[at + 1..] + series[..at] {
       block = blocks[exit.from]
       if block.has_conflict { break }
 

@@ -90,15 +90,6 @@ proof fn improvement_uses_room(
   require any joint in layout.joints { is_joined_by(joint, arrival.entry) }
   require arrival.distance <= limit, has_improved(before, arrival, after)
   claim 0 <= room_to_improve(layout, limit, after) < room_to_improve(layout, limit, before)
-
-  if layout.joint_at(arrival.entry) is some(id) {
-    sum_differs_at(
-      layout.joints,
-      id,
-      joint => room_at(limit, after, joint),
-      joint => room_at(limit, before, joint),
-    )
-  }
 }
 
 proof fn route_reaches(layout: Layout, start: Int, route: Route, entry: End, length: Int) {
@@ -201,8 +192,6 @@ proof fn search_goes_on(
   } by {
     prove waiting.has(Arrival { entry: next, distance: further })
   }
-
-  prove are_followed(layout, limit, by_entry, waiting)
 }
 
 proof fn route_goes_on(layout: Layout, start: Int, limit: Int, arrival: Arrival, next: Arrival) {
@@ -251,6 +240,8 @@ proof fn no_route_is_shorter(
 
   if route.size > 1 {
     earlier = route[..route.size - 1]
+
+    // The route is a shorter one and one more piece, which the search has driven through too.
     prove length_of(layout, route)
       == length_of(layout, earlier) + length_at(layout, route[route.size - 2])
     no_route_is_shorter(layout, start, limit, by_entry, earlier)

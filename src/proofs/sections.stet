@@ -210,7 +210,6 @@ proof fn kept_sections_fit(layout: Layout, before: Plan, after: Plan) {
   prove every section: SectionId { section_fits(layout, after, section) } by {
     if any piece in 0..layout.pieces.size { after.section_of.get(piece) == section } {
       same_pieces_fit_alike(layout, before, section, after, section)
-      prove section_fits(layout, before, section)
     } else {
       empty_section_fits(layout, after, section)
     }
