@@ -1,10 +1,10 @@
 # Notes
 
 ## Open questions about the spec
-- **Which piece puts a "Too short" line in order?** The ticket says the layout's order of pieces.
-  Here it's the piece of the first end that the line names, and not the section's first piece.
-- **May a route pass through a piece twice,** as it does out to a balloon loop and back? Here it may,
-  and the piece counts both times, even if so long a train would meet its own tail.
+- **What should `--share` do when one switch for all of the sections wouldn't pass `check`?** The
+  ticket asks for one switch, but the train may bridge the gaps of two sections that are close, and
+  two that touch may short once they're one. Rules 1, 2, 7 and 9 come first. So here the sections
+  share as far as `check` allows, the plan has several `section` lines, and the exit code is 0.
 
 ## Rules that must always hold
 1. Every reversing path crosses gaps where it enters an isolated section, and again where it leaves
@@ -19,6 +19,8 @@
 7. If a plan passes, my train can never bridge two gaps of one section at once.
 8. Every "Too short" is real: my train can bridge those two gaps.
 9. Every proposal with exit code 0 passes `check`.
+10. Sharing never adds, moves or removes a gap, and never moves a piece onto or off the main track.
+11. `--share` changes no answer unless it's given, and none that has exit code 1 or 2.
 
 ## Other rules
 - A reversing path is any closed path of metal that joins one rail to the other, whether or not a
@@ -35,12 +37,19 @@
   and then the one with the most pieces.
 - A length is written in the digits 0 to 9 alone. A buffer may have one, which is never used.
 - A missing length is reported at the `train` line, and by all three commands.
+- "Too short" lines go by the layout's order of the first end that each names.
+- A route may pass through a piece twice, as out to a balloon loop and back, and the piece counts
+  both times.
 - No route leads through a buffer or beyond an open end.
 - Gaps go only at joints. So a piece that's joined to itself with its rails crossed can't be cured,
   and `propose` asks for a piece of track there.
 - A gap with the main track on both sides, or the same section, cures nothing, since a train bridges
   it. It's allowed, as for block detection.
 - If a plan names any section, it's taken to name them all. A section's pieces needn't touch.
+- Sections that share a switch are printed as one. Its pieces, and then its gaps, go by the layout's
+  order of pieces, and a piece's gaps go by end number. If two of them touch, the gap between them
+  stays, and is still printed once for each side.
+- If the sections can't all share, each in turn, in the layout's order, joins the first that it can.
 - The library ignores the ids in a `Plan` that aren't in the layout.
 - When `check` chooses the sections, the blocks with the most turnouts, and then the most pieces,
   stay on the main track if they can. A block that's too short for the train always does, if some
@@ -54,4 +63,4 @@
 - A layout may have up to 2^31 pieces. Without a train, 20,000 take under a second, unless thousands
   of crossovers share one long loop. Then the time grows with the square of the size, to about 15 s
   for 100,000. If each of those is a conflict of its own, so does the memory, to 2 GB for 20,000.
-- With a train, 1,000 pieces take ten seconds at most.
+- With a train, or with `--share`, 1,000 pieces take ten seconds at most.
