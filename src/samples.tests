@@ -40,18 +40,45 @@ pub const siding_text: Str = """
   train 150
   """
 
+// A main line with a balloon loop at each end.
+pub const dumbbell_text: Str = """
+  turnout west east
+  track main w1 w2 e1 e2
+  join west.1 main.1 A-A
+  join main.2 east.1 A-A
+  join west.2 w1.1   A-A
+  join w1.2   w2.1   A-A
+  join w2.2   west.3 A-B
+  join east.2 e1.1   A-A
+  join e1.2   e2.1   A-A
+  join e2.2   east.3 A-B
+  """
+
+// Each loop is 180 long, and the two are 50 further apart than the main line is long.
+pub fn dumbbell_with_train(main: Int, train: Int) -> Text {
+  "{dumbbell_text}\nlength 25 west east\nlength {main} main\nlength 90 w1 w2 e1 e2\ntrain {train}\n"
+}
+
 pub fn oval() -> Layout { read_layout(oval_text) }
 pub fn balloon() -> Layout { read_layout(balloon_text) }
 pub fn wye() -> Layout { read_layout(wye_text) }
 pub fn dogbone() -> Layout { read_layout(dogbone_text) }
 pub fn staging() -> Layout { read_layout(staging_text) }
 
-// Up to `max_pieces` pieces, mostly track and turnouts, with nearly all of their ends paired off
-// at random. It may be empty or in several parts, and a piece may be joined to itself.
+// Mostly track and turnouts.
 pub fn random_layout(seed: Int, max_pieces: Int) -> Layout {
+  random_layout_of(
+    Kind.all[..] + [Kind.track, Kind.track, Kind.track, Kind.turnout],
+    seed,
+    max_pieces,
+  )
+}
+
+// Up to `max_pieces` pieces of these kinds, with nearly all of their ends paired off at random. It
+// may be empty or in several parts, and a piece may be joined to itself.
+pub fn random_layout_of(kinds: [Kind], seed: Int, max_pieces: Int) -> Layout {
   var rng = random.new(seed), layout = Layout.new()
   for number in 0..rng.below(max_pieces + 1) {
-    kinds = Kind.all[..] + [Kind.track, Kind.track, Kind.track, Kind.turnout]
     layout.add_piece("p{number}", kinds[rng.below(kinds.size)])
   }
 

@@ -1,0 +1,94 @@
+import ./layout { Kind, PieceId }
+import ./proposing { Incurable, TooShort }
+import ./reading { read_layout }
+import ./samples {
+  balloon, bridges_by_model, distances_by_model, dogbone, dumbbell_with_train, is_safe_by_model,
+  oval, random_layout, random_layout_of, section_names, with_lengths,
+}
+
+fn switched(layout: Layout) -> List<Text> { section_names(layout, propose_shared(layout)) }
+
+test "a proposal with one section or none stays as it is" {
+  layout = each(Layout.new(), oval(), balloon())
+  expect propose_shared(layout) == propose(layout)
+}
+
+test "a dogbone's two ends share a switch" {
+  expect switched(dogbone()) == ["west1 west2 west3 east1 east2 east3"]
+}
+
+test "two sections share only if they're further apart than the train is long" {
+  expect switched(read_layout(dumbbell_with_train(101, 150))) == ["w1 w2 e1 e2"]
+  expect switched(read_layout(dumbbell_with_train(100, 150))) == ["w1 w2", "e1 e2"]
+}
+
+test "two sections that touch don't share, if a reversing path would lie within them" {
+  layout = read_layout("""
+    slip a b c
+    join a.3 b.2 A-B
+    join a.4 c.4 A-A
+    join c.3 a.2 A-B
+    join c.1 b.3 A-B
+    join a.1 b.4 A-A
+    join c.2 b.1 A-A
+    """)
+  expect switched(layout) == ["a", "c"]
+}
+
+fn passes_by_model(layout: Layout, plan: Plan) -> Bool {
+  is_safe_by_model(layout, plan)
+    and (layout.train is none
+      or bridges_by_model(layout, distances_by_model(layout), plan).is_empty())
+}
+
+// The plan with all of these pieces in one new section.
+fn with_section(plan: Plan, pieces: [PieceId]) -> Plan {
+  var changed = plan
+  for piece in pieces { changed.section_of[piece] = -1 }
+  changed
+}
+
+// Every other layout has no plain track, so its sections are turnouts, and may touch.
+fn trial_layout(seed: Int, has_train: Bool) -> Layout {
+  layout = if seed % 2 == 0 {
+    random_layout(seed, 18)
+  } else {
+    random_layout_of([Kind.turnout, Kind.slip, Kind.slip, Kind.slip], seed, 18)
+  }
+
+  if has_train { with_lengths(layout, seed) } else { layout }
+}
+
+test "sharing keeps the gaps and the main track, passes the check, and uses one switch if it can" {
+  has_train = each(false, true)
+  var together_count = 0, apart_count = 0
+  for seed in 0..6000 {
+    layout = trial_layout(seed, has_train)
+    usual = propose(layout) catch e {
+      match e {
+        Incurable(error) => expect propose_shared(layout) fails Incurable(again) and again == error
+        TooShort(error) => expect propose_shared(layout) fails TooShort(again) and again == error
+      }
+
+      continue
+    }
+
+    plan = propose_shared(layout)
+    expect plan.gaps == usual.gaps
+    expect plan.section_of.keys().sorted() == usual.section_of.keys().sorted()
+    expect passes_by_model(layout, plan)
+
+    sections = usual.sections(layout)
+    for pieces in sections {
+      expect Set.of(pieces.map(piece => plan.section_of[piece])).size == 1
+    }
+
+    if sections.size < 2 { continue }
+
+    can_all_share = passes_by_model(layout, with_section(usual, usual.section_of.keys()))
+    expect (plan.sections(layout).size == 1) == can_all_share
+    if can_all_share { together_count += 1 } else { apart_count += 1 }
+  }
+
+  expect together_count > 100 and apart_count > 10
+}
