@@ -12,14 +12,20 @@ import ./reading
 import ./report
 import ./reversing { Step, is_reversing }
 import ./sections { choose_sections, has_passing_choice }
+import ./sharing { propose_shared }
 
 // Finds where a model railroad's track shorts itself by looping back.
 type Command =
   | conflicts(layout: cli.FileOrDash)                    // list the places where the track shorts
-  | propose(layout: cli.FileOrDash)                      // print a plan of sections and gaps
+  | propose(layout: cli.FileOrDash, ProposeOptions)      // print a plan of sections and gaps
   | check(layout: cli.FileOrDash, plan: cli.FileOrDash)  // check the gaps that you've planned
 
+data ProposeOptions {
+  share: Bool,  // put the sections on one switch, as far as that's safe
+}
+
 Command is cli.Cli
+ProposeOptions is cli.Cli
 
 const exit_ok: u8 = 0
 const exit_shorts: u8 = 1
@@ -42,7 +48,7 @@ fn main() -> u8 {
 fn run(command: Command) -> Answer {
   match command {
     :conflicts(file) => list_conflicts(load_layout(file))
-    :propose(file) => propose_plan(load_layout(file))
+    :propose(file, options) => propose_plan(load_layout(file), options.share)
     :check(layout_file, plan_file) => {
       if layout_file.file() is none and plan_file.file() is none {
         fail Refusal { message: "the layout and the plan can't both be standard input" }
@@ -66,7 +72,7 @@ fn list_conflicts(layout: Layout) -> Answer {
   }
 }
 
-fn propose_plan(layout: Layout) -> Answer {
+fn propose_plan(layout: Layout, is_shared: Bool) -> Answer {
   claim succeeds == any plan: Plan { is_safe(layout, plan) }
   claim if succeeds {
     result.exit_code == if propose(layout) succeeds { 0 } else { 1 }
@@ -74,7 +80,7 @@ fn propose_plan(layout: Layout) -> Answer {
 
   claim if succeeds and layout.train is none { result.exit_code == 0 }
 
-  plan = propose(layout) catch e {
+  plan = (if is_shared { propose_shared(layout) } else { propose(layout) }) catch e {
     match e {
       Incurable(error) => {
         fail Refusal { message: report.incurable(layout, error), exit_code: exit_shorts }

@@ -1,6 +1,9 @@
 // These tests run the real main on a simulated machine.
 import server/scenarios { CommandResult, run_command, start_command, write_file }
-import ./samples { balloon_text, balloon_with_train, oval_text, siding_text, wye_text }
+import ./samples {
+  balloon_text, balloon_with_train, dumbbell_text, dumbbell_with_train, oval_text, siding_text,
+  wye_text,
+}
 
 // Two balloon loops, each with a fork whose first end is open.
 const twins_text: Str = """
@@ -266,6 +269,167 @@ test "propose takes in a siding, and finds several sections if one won't do" wit
     }
 
     expect run_command("check siding -", input: result.stdout).exit_code == 0
+  })
+}
+
+const dumbbell_plan: Str = """
+  section w1 w2
+  gap w1.1  # where it meets west.2
+  gap w2.2  # where it meets west.3
+
+  section e1 e2
+  gap e1.1  # where it meets east.2
+  gap e2.2  # where it meets east.3
+
+  """
+
+test "with --share, the sections are printed as one, which check passes" with scenarios {
+  with_tool(() => {
+    write_file("dumbbell", dumbbell_text)
+    expect run_command("propose dumbbell") == CommandResult { stdout: dumbbell_plan }
+
+    result = run_command("propose --share dumbbell")
+    expect result == CommandResult {
+      stdout: """
+        section w1 w2 e1 e2
+        gap w1.1  # where it meets west.2
+        gap w2.2  # where it meets west.3
+        gap e1.1  # where it meets east.2
+        gap e2.2  # where it meets east.3
+
+        """,
+    }
+
+    expect run_command("check dumbbell -", input: result.stdout)
+      == CommandResult { stdout: "The plan is safe.\nSwitch the polarity of: w1 w2 e1 e2\n" }
+  })
+}
+
+test "a shared section's pieces and gaps go by the layout's order" with scenarios {
+  with_tool(() => {
+    layout = dumbbell_with_train(400, 150).replace("main w1 w2 e1 e2", "e2 w1 main e1 w2")
+    expect run_command("propose --share -", input: layout) == CommandResult {
+      stdout: """
+        section e2 w1 e1 w2
+        gap e2.2  # where it meets east.3
+        gap w1.1  # where it meets west.2
+        gap e1.1  # where it meets east.2
+        gap w2.2  # where it meets west.3
+
+        """,
+    }
+  })
+}
+
+test "the sections from the search share too, and the open ends come last" with scenarios {
+  with_tool(() => {
+    layout = """
+      turnout west east branch fork spur yard
+      track main1 main2 line w e1 e2 loop stub
+      buffer stop
+      join west.1   main1.1  A-A
+      join main1.2  branch.1 A-A
+      join branch.2 main2.1  A-A
+      join main2.2  east.1   A-A
+      join branch.3 yard.1   A-A
+      join yard.2   line.1   A-A
+      join line.2   fork.1   A-A
+      join west.2   w.1      A-A
+      join w.2      west.3   A-B
+      join east.2   e1.1     A-A
+      join e1.2     spur.1   A-A
+      join spur.2   e2.1     A-A
+      join e2.2     east.3   A-B
+      join spur.3   stub.1   A-A
+      join stub.2   stop.1   A-A
+      join fork.2   loop.1   A-A
+      join loop.2   fork.3   A-B
+      length 25 west east branch fork spur yard
+      length 300 main1 main2 line
+      length 200 w loop
+      length 80 e1 e2 stub
+      train 150
+      """
+    expect run_command("propose --share -", input: layout) == CommandResult {
+      stdout: """
+        section spur w e1 e2 loop stub stop
+        gap w.1  # where it meets west.2
+        gap w.2  # where it meets west.3
+        gap e1.1  # where it meets east.2
+        gap e2.2  # where it meets east.3
+        gap loop.1  # where it meets fork.2
+        gap loop.2  # where it meets fork.3
+
+        # Nothing is joined to yard.3.
+
+        """,
+    }
+  })
+}
+
+test "sections that touch keep the gap between them when they share" with scenarios {
+  with_tool(() => {
+    write_file(
+      "wyes",
+      """
+        turnout a b c d e f
+        join a.2 b.3 A-B
+        join b.2 c.3 A-B
+        join c.2 a.3 A-B
+        join d.2 e.3 A-B
+        join e.2 f.3 A-B
+        join f.2 d.3 A-B
+        join c.1 f.1 A-A
+        """,
+    )
+    result = run_command("propose --share wyes")
+    expect result == CommandResult {
+      stdout: """
+        section c f
+        gap c.1  # where it meets f.1
+        gap c.2  # where it meets a.3
+        gap c.3  # where it meets b.2
+        gap f.1  # where it meets c.1
+        gap f.2  # where it meets d.3
+        gap f.3  # where it meets e.2
+
+        # Nothing is joined to a.1, b.1, d.1, e.1.
+
+        """,
+    }
+
+    expect run_command("check wyes -", input: result.stdout).exit_code == 0
+  })
+}
+
+test "sections whose gaps the train would bridge keep their own switches" with scenarios {
+  with_tool(() => {
+    expect run_command("propose --share -", input: dumbbell_with_train(100, 150))
+      == CommandResult { stdout: dumbbell_plan }
+  })
+}
+
+test "--share changes nothing with one section or none, or if propose fails" with scenarios {
+  with_tool(() => {
+    write_file("loop", "turnout fork\ntrack loop\njoin fork.2 loop.1 A-A\njoin loop.2 fork.3 A-B")
+    write_file("tight", dumbbell_with_train(400, 150).replace("90 w1 w2", "90 w1 w2\nlength 60"))
+    write_file("incurable", "turnout t\njoin t.2 t.3 A-B")
+    write_file("typo", "track a\njoin a.1 b.1 A-A")
+    cases = [("oval", 0), ("loop", 0), ("tight", 1), ("incurable", 1), ("typo", 2), ("missing", 2)]
+    for (file, exit_code) in cases {
+      result = run_command("propose --share {file}")
+      expect result == run_command("propose {file}") and result.exit_code == exit_code
+    }
+
+    warning = "# Too short: a train of 150 bridges e1.1 and e2.2, which are 120 apart.\n"
+    expect run_command("propose --share tight") == unsafe("{warning}\n{dumbbell_plan}")
+  })
+}
+
+test "--share is bad input for conflicts and check" with scenarios {
+  with_tool(() => {
+    result = run_command(each("conflicts --share oval", "check --share oval -"), input: "")
+    expect result.exit_code == 2 and result.stdout == "" and result.stderr.contains("--share")
   })
 }
 
