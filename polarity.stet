@@ -12,6 +12,7 @@ import ./src/proposing
 import ./src/reading
 import ./src/reversing
 import ./src/sections
+import ./src/sharing
 
 pub type Layout = layouts.Layout
 pub type Piece = layouts.Piece
@@ -68,6 +69,12 @@ pub fn propose(layout: Layout) -> Plan fails Incurable | TooShort {
   claim if succeeds { result == proposing.propose(layout) }
 
   proposing.propose(layout)
+}
+
+// The same proposal, with its sections on one switch as far as that passes the check. It fails just
+// as `propose` does.
+pub fn propose_shared(layout: Layout) -> Plan fails Incurable | TooShort {
+  sharing.propose_shared(layout)
 }
 
 // Finds what's wrong with a plan, as it's written. It's empty just if the plan is safe, and its

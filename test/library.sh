@@ -95,3 +95,23 @@ fn main() {
   }
 }
 END
+
+# Two balloon loops, back to back, on one switch.
+expect_output 'sections: 2, shared: 1, faults: 0' <<'END'
+import rail/polarity { find_faults, propose, propose_shared, read_layout }
+
+fn main() {
+  layout = read_layout("""
+    turnout west east
+    track w e
+    join west.1 east.1 A-A
+    join west.2 w.1 A-A
+    join w.2 west.3 A-B
+    join east.2 e.1 A-A
+    join e.2 east.3 A-B
+    """)
+  plan = propose_shared(layout)
+  counts = "sections: {propose(layout).sections(layout).size}, shared: {plan.sections(layout).size}"
+  Console.print("{counts}, faults: {find_faults(layout, plan).size}")
+}
+END
