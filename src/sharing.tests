@@ -1,9 +1,10 @@
-import ./layout { Kind, PieceId }
+import random
+import ./layout { End, Kind, PieceId }
 import ./proposing { Incurable, TooShort }
 import ./reading { read_layout }
 import ./samples {
-  balloon, bridges_by_model, distances_by_model, dogbone, dumbbell_with_train, is_safe_by_model,
-  oval, random_layout, random_layout_of, section_names, with_lengths,
+  balloon, bridges_by_model, distances_by_model, dogbone, dumbbell_text, dumbbell_with_train,
+  is_safe_by_model, oval, random_layout, random_layout_of, section_names, with_lengths,
 }
 
 fn switched(layout: Layout) -> List<Text> { section_names(layout, propose_shared(layout)) }
@@ -22,17 +23,26 @@ test "two sections share only if they're further apart than the train is long" {
   expect switched(read_layout(dumbbell_with_train(100, 150))) == ["w1 w2", "e1 e2"]
 }
 
+const knot_text: Str = """
+  slip a b c
+  join a.3 b.2 A-B
+  join a.4 c.4 A-A
+  join c.3 a.2 A-B
+  join c.1 b.3 A-B
+  join a.1 b.4 A-A
+  join c.2 b.1 A-A
+  """
+
 test "two sections that touch don't share, if a reversing path would lie within them" {
-  layout = read_layout("""
-    slip a b c
-    join a.3 b.2 A-B
-    join a.4 c.4 A-A
-    join c.3 a.2 A-B
-    join c.1 b.3 A-B
-    join a.1 b.4 A-A
-    join c.2 b.1 A-A
-    """)
-  expect switched(layout) == ["a", "c"]
+  expect switched(read_layout(knot_text)) == ["a", "c"]
+}
+
+test "if two sections can't share, each of the others joins the first that it can" {
+  expect switched(read_layout("{knot_text}\n{dumbbell_text}")) == ["a w1 w2 e1 e2", "c"]
+
+  far_loop = "turnout fork\ntrack loop\njoin fork.2 loop.1 A-A\njoin loop.2 fork.3 A-B\n"
+  layout = read_layout("{dumbbell_with_train(100, 150)}{far_loop}length 200 fork loop")
+  expect switched(layout) == ["w1 w2 loop", "e1 e2"]
 }
 
 fn passes_by_model(layout: Layout, plan: Plan) -> Bool {
@@ -91,4 +101,63 @@ test "sharing keeps the gaps and the main track, passes the check, and uses one 
   }
 
   expect together_count > 100 and apart_count > 10
+}
+
+// Balloon loops that each fit the train, off a tangle of short slips. Some are within its reach of
+// others, and some aren't.
+fn crowded_loops(seed: Int) -> Layout {
+  var rng = random.new(seed), layout = Layout.new(), ends = List<End>()
+  for number in 0..3 + rng.below(5) {
+    fork = layout.add_piece("fork{number}", :turnout, length: 1 + rng.below(3))
+    balloon = layout.add_piece("loop{number}", :track, length: 20)
+    layout.join(End { piece: fork, number: 2 }, :a, End { piece: balloon, number: 1 }, :a)
+    layout.join(End { piece: fork, number: 3 }, :a, End { piece: balloon, number: 2 }, :b)
+    slip = layout.add_piece("slip{number}", :slip, length: 1 + rng.below(3))
+    layout.join(End { piece: fork, number: 1 }, :a, End { piece: slip, number: 1 }, :a)
+    ends += layout.ends_of(slip)[1..]
+  }
+
+  rng.shuffle(edit ends)
+  for pair in ends.chunks(2) {
+    if pair is [first, second] { layout.join(first, :a, second, :a) }
+  }
+
+  layout.set_train(5 + rng.below(8))
+  layout
+}
+
+// Tries each section with each switch so far, and judges the whole plan.
+fn switches_by_model(layout: Layout, plan: Plan) -> List<List<PieceId>> {
+  var switches = List<List<PieceId>>()
+  for pieces in plan.sections(layout) {
+    found = switches.find_where(others => {
+      passes_by_model(layout, with_section(plan, others + pieces))
+    })
+
+    if found is some(at) { switches[at] += pieces } else { switches.push(pieces) }
+  }
+
+  switches.map(pieces => pieces.sorted())
+}
+
+test "the switches are those of the slow model, and no two of them could be one" {
+  var partly_shared_count = 0
+  for seed in 0..1500 {
+    for layout in [trial_layout(seed, false), trial_layout(seed, true), crowded_loops(seed)] {
+      usual = propose(layout) catch _no_plan { continue }
+      plan = propose_shared(layout)
+      switches = plan.sections(layout)
+      expect switches == switches_by_model(layout, usual)
+      expect passes_by_model(layout, plan)
+      for at, pieces in switches {
+        for others in switches[..at] {
+          expect not passes_by_model(layout, with_section(plan, others + pieces))
+        }
+      }
+
+      if 1 < switches.size < usual.sections(layout).size { partly_shared_count += 1 }
+    }
+  }
+
+  expect partly_shared_count > 500
 }
