@@ -1,5 +1,5 @@
 #!/bin/sh
-# With a train, each command has ten seconds for a layout of 1,000 pieces.
+# With a train or with --share, each command has ten seconds for a layout of 1,000 pieces.
 set -eu
 
 # One reversing ring, where any two joints could be the gaps. Only halving it leaves room for the
@@ -86,3 +86,37 @@ awk '/^join/ { print "gap", $2 } /^slip s[0-9]*[02468]$/ { names = names " " $2 
   END { print "section" names }' slips > plan
 expect_exit 1 check slips plan
 expect_count '^Too short: a train of 1000000 bridges s0.3 and s2.1, which are 20 apart.$' 1
+
+# With --share, the proposal has this many switches and the same gaps, and it passes.
+try_sharing() {
+  expect_exit 0 propose "$1"
+  grep '^gap' out | sort > gaps
+  expect_exit 0 propose --share "$1"
+  expect_count '^section' "$2"
+  grep '^gap' out | sort | diff gaps -
+  mv out plan
+  expect_exit 0 check "$1" plan
+}
+
+# Along the line of wyes, this train reaches a gap of every other one. A short one reaches none, and
+# one in between reaches just the next.
+try_sharing wyes 200
+sed 's/^train .*/train 40/' wyes > neighbors
+try_sharing neighbors 2
+sed 's/^train .*/train 39/' wyes > roomy
+try_sharing roomy 1
+
+# Knots of three slips, with no train. Each has two sections, which would short if they were one.
+awk 'BEGIN {
+  for (i = 0; i < 333; i++) {
+    print "slip a" i, "b" i, "c" i
+    print "join a" i ".3 b" i ".2 A-B"
+    print "join a" i ".4 c" i ".4 A-A"
+    print "join c" i ".3 a" i ".2 A-B"
+    print "join c" i ".1 b" i ".3 A-B"
+    print "join a" i ".1 b" i ".4 A-A"
+    print "join c" i ".2 b" i ".1 A-A"
+  }
+  print "buffer stop"
+}' > knots
+try_sharing knots 2
