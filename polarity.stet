@@ -74,6 +74,11 @@ pub fn propose(layout: Layout) -> Plan fails Incurable | TooShort {
 // The same proposal, with its sections on one switch as far as that passes the check. It fails just
 // as `propose` does.
 pub fn propose_shared(layout: Layout) -> Plan fails Incurable | TooShort {
+  claim never panics
+  claim terminates
+  claim succeeds == (sharing.propose_shared(layout) succeeds)
+  claim if succeeds { result == sharing.propose_shared(layout) }
+
   sharing.propose_shared(layout)
 }
 
