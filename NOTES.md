@@ -63,4 +63,5 @@
 - A layout may have up to 2^31 pieces. Without a train, 20,000 take under a second, unless thousands
   of crossovers share one long loop. Then the time grows with the square of the size, to about 15 s
   for 100,000. If each of those is a conflict of its own, so does the memory, to 2 GB for 20,000.
-- With a train, or with `--share`, 1,000 pieces take ten seconds at most.
+- With a train, or with `--share`, 1,000 pieces take ten seconds at most. If the sections can't all
+  share, the time grows with the square of the size, to about 40 s for 22,000.
