@@ -15,6 +15,7 @@ const twins_text: Str = """
   join sunset.2 west.3 A-B
   """
 const twins_open_ends: Str = "Nothing is joined to east.1, west.1.\n"
+const no_train: Str = "No train is given, so a section's gaps may be too close together.\n"
 
 fn with_tool(scene: fn()) {
   files = [("oval", oval_text), ("balloon", balloon_text), ("wye", wye_text), ("twins", twins_text)]
@@ -430,6 +431,47 @@ test "--share is bad input for conflicts and check" with scenarios {
   with_tool(() => {
     result = run_command(each("conflicts --share oval", "check --share oval -"), input: "")
     expect result.exit_code == 2 and result.stdout == "" and result.stderr.contains("--share")
+  })
+}
+
+test "without a train, --share says that the gaps may be too close" with scenarios {
+  with_tool(() => {
+    layout = """
+      turnout west east
+      track w e
+      join west.1 east.1 A-A
+      join west.2 w.1    A-A
+      join w.2    west.3 A-B
+      join east.2 e.1    A-A
+      join e.2    east.3 A-B
+      """
+    expect run_command("propose --share -", input: layout) == CommandResult {
+      stdout: """
+        section w e
+        gap w.1  # where it meets west.2
+        gap w.2  # where it meets west.3
+        gap e.1  # where it meets east.2
+        gap e.2  # where it meets east.3
+
+        # {no_train}
+        """,
+    }
+  })
+}
+
+test "with lengths but no train, check says so, unless there's no section" with scenarios {
+  with_tool(() => {
+    lengths =
+      "length 5 east-leg1 east-leg2\nlength 300 main west-leg tail\nlength 20 west east apex"
+    write_file("measured", "{wye_text}{lengths}")
+    expect run_command("check measured -", input: "gap east-leg1.1 east-leg2.2") == CommandResult {
+      stdout: "The plan is safe.\nSwitch the polarity of: east-leg1 east-leg2\n"
+        + "{no_train}Nothing is joined to west.1, east.1.\n",
+    }
+
+    write_file("ring", "track a b\njoin a.2 b.1 A-A\njoin b.2 a.1 A-A\nlength 90 a b")
+    expect run_command("check ring -", input: "gap a.1 a.2")
+      == CommandResult { stdout: "The plan is safe.\n" }
   })
 }
 
