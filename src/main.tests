@@ -1,8 +1,8 @@
 // These tests run the real main on a simulated machine.
 import server/scenarios { CommandResult, run_command, start_command, write_file }
 import ./samples {
-  balloon_text, balloon_with_train, dumbbell_text, dumbbell_with_train, oval_text, siding_text,
-  wye_text,
+  balloon_text, balloon_with_train, dumbbell_text, dumbbell_with_train, oval_text, random_gaps,
+  random_layout, siding_text, with_lengths, wye_text,
 }
 
 // Two balloon loops, each with a fork whose first end is open.
@@ -473,6 +473,62 @@ test "with lengths but no train, check says so, unless there's no section" with 
     expect run_command("check ring -", input: "gap a.1 a.2")
       == CommandResult { stdout: "The plan is safe.\n" }
   })
+}
+
+// What each command answers, with and without --share, and for plans that pass and that don't.
+fn all_answers(layout: Layout, seed: Int) -> List<Answer> {
+  var answers: List<Answer> = [
+    list_conflicts(layout),
+    check_plan(layout, Plan { gaps: random_gaps(layout, seed) }),
+  ]
+  for is_shared in [false, true] {
+    proposal = propose_plan(layout, is_shared) catch _incurable { continue }
+    answers += [proposal, check_plan(layout, reading.read_plan(layout, proposal.text))]
+  }
+
+  answers
+}
+
+// The remarks that an answer has to end with, going only by the sections that it shows.
+fn remarks_by_model(layout: Layout, answer: Answer) -> List<Text> {
+  var passed = Set<Text>(), remarks = List<Text>()
+  for line in answer.text.lines() {
+    names =
+      line.strip_prefix("section ") else line.strip_prefix("Switch the polarity of: ") else continue
+    if answer.exit_code != 0 { continue }
+    for name in names.words() { passed.add(name) }
+  }
+
+  open = layout.open_ends().map(end => layout.end_name(end))
+  if layout.train is none and not passed.is_empty() { remarks.push(no_train) }
+  if not open.is_empty() { remarks.push("Nothing is joined to {open.join(", ")}.\n") }
+  remarks
+}
+
+test "every answer ends by saying what wasn't measured, and says it nowhere else" {
+  var no_train_count = 0
+  for seed in 0..1500 {
+    bare = random_layout(seed, 12)
+    var measured = copy bare
+    for piece in 0..bare.pieces.size { measured.set_length(piece, 10) }
+    for layout in [bare, measured, with_lengths(bare, seed)] {
+      for answer in all_answers(layout, seed) {
+        remarks = remarks_by_model(layout, answer)
+        is_proposal = answer.text.contains("#")
+        ending = if is_proposal and not remarks.is_empty() {
+          "\n\n# {remarks.join("# ")}"
+        } else {
+          "\n{remarks.join("")}"
+        }
+
+        expect answer.text.strip_suffix(ending) is some(rest)
+          and not (rest.ends_with("\n") or rest.contains("may be"))
+        if ending.contains(no_train) { no_train_count += 1 }
+      }
+    }
+  }
+
+  expect no_train_count > 1000
 }
 
 test "with a train, a piece that has no length is refused" with scenarios {

@@ -102,6 +102,15 @@ pub fn with_lengths(take layout: Layout, seed: Int) -> Layout {
   measured
 }
 
+pub fn random_gaps(layout: Layout, seed: Int) -> Set<JointId> {
+  var rng = random.new(-seed), gaps = Set<JointId>()
+  for id in 0..layout.joints.size {
+    if rng.chance(0.7) { gaps.add(id) }
+  }
+
+  gaps
+}
+
 // Joins two ends by a run of plain track. Only its last joint may be crossed.
 pub fn add_run(edit layout: Layout, from: End, to: End, length: Int, is_crossed: Bool) {
   var end = from

@@ -1,9 +1,8 @@
-import random
 import ./checking { find_faults }
 import ./reading { read_layout, read_plan }
 import ./samples {
   balloon, bridges_by_model, distances_by_model, is_safe_by_model, label_blocks,
-  needs_every_section, oval, random_layout, section_names, with_lengths, wye,
+  needs_every_section, oval, random_gaps, random_layout, section_names, with_lengths, wye,
 }
 
 // The sections that are chosen for these gaps, or none if the plan isn't safe.
@@ -68,15 +67,6 @@ fn has_safe_sections(layout: Layout, edit plan: Plan, piece: Int) -> Bool {
   }
 
   false
-}
-
-fn random_gaps(layout: Layout, seed: Int) -> Set<JointId> {
-  var rng = random.new(-seed), gaps = Set<JointId>()
-  for id in 0..layout.joints.size {
-    if rng.chance(0.7) { gaps.add(id) }
-  }
-
-  gaps
 }
 
 test "gaps pass just if some choice of sections makes them safe" {
