@@ -21,6 +21,7 @@
 9. Every proposal with exit code 0 passes `check`.
 10. Sharing never adds, moves or removes a gap, and never moves a piece onto or off the main track.
 11. `--share` changes no answer unless it's given, and none that has exit code 1 or 2.
+12. No section is passed or proposed without a train unless I'm told so.
 
 ## Other rules
 - A reversing path is any closed path of metal that joins one rail to the other, whether or not a
@@ -56,6 +57,8 @@
   choice passes. If no choice is safe, it blames only the reversing paths that need more gaps.
 - An end may be left open. Every answer lists those ends, since a forgotten joint can hide a conflict.
   A refusal, such as of a layout that can't be cured, is just its one line on standard error.
+- A remark on what wasn't measured comes just before that list, and only with exit code 0. The
+  library's calls return plans and faults, with no remarks.
 - A name has letters and digits of any script, with their accents and vowel signs, and `_` and `-`.
   It has to be typed the same way each time, in its case and in how its accents are stored.
 - A layout's lines may be in any order.

@@ -1,8 +1,8 @@
 // These tests run the real main on a simulated machine.
 import server/scenarios { CommandResult, run_command, start_command, write_file }
 import ./samples {
-  balloon_text, balloon_with_train, dumbbell_text, dumbbell_with_train, oval_text, random_gaps,
-  random_layout, siding_text, with_lengths, wye_text,
+  balloon_text, balloon_with_train, dumbbell_text, dumbbell_with_train, no_train, oval_text,
+  random_gaps, random_layout, siding_text, with_lengths, wye_text,
 }
 
 // Two balloon loops, each with a fork whose first end is open.
@@ -15,7 +15,6 @@ const twins_text: Str = """
   join sunset.2 west.3 A-B
   """
 const twins_open_ends: Str = "Nothing is joined to east.1, west.1.\n"
-const no_train: Str = "No train is given, so a section's gaps may be too close together.\n"
 
 fn with_tool(scene: fn()) {
   files = [("oval", oval_text), ("balloon", balloon_text), ("wye", wye_text), ("twins", twins_text)]
@@ -43,7 +42,7 @@ test "propose prints a plan that check passes" with scenarios {
     expect run_command("propose oval") == CommandResult { stdout: "# No conflicts, so no gaps.\n" }
     expect run_command("propose balloon") == CommandResult {
       stdout: "section north bend south\ngap north.1  # where it meets fork.2\n"
-        + "gap south.2  # where it meets fork.3\n",
+        + "gap south.2  # where it meets fork.3\n\n# {no_train}",
     }
 
     for layout in ["oval", "balloon", "wye"] {
@@ -65,7 +64,10 @@ test "propose says what to do about a piece that shorts itself" with scenarios {
 test "check passes a safe plan, and says what's wrong with any other" with scenarios {
   with_tool(() => {
     expect run_command("check balloon -", input: "gap fork.2 fork.3\nsection north bend south")
-      == CommandResult { stdout: "The plan is safe.\nSwitch the polarity of: north bend south\n" }
+      == CommandResult {
+        stdout: "The plan is safe.\nSwitch the polarity of: north bend south\n{no_train}",
+      }
+
     expect run_command("check balloon -", input: "gap fork.2\nsection north bend south")
       == unsafe("Missing gap: a section ends where south.2 meets fork.3\n")
     expect run_command("check balloon -", input: "gap fork.2")
@@ -79,7 +81,7 @@ test "check chooses the sections if the plan names none" with scenarios {
   with_tool(() => {
     expect run_command("check oval -", input: "") == CommandResult { stdout: "The plan is safe.\n" }
     expect run_command("check balloon -", input: "gap bend.1 bend.2")
-      == CommandResult { stdout: "The plan is safe.\nSwitch the polarity of: bend\n" }
+      == CommandResult { stdout: "The plan is safe.\nSwitch the polarity of: bend\n{no_train}" }
     expect run_command("check balloon -", input: "gap bend.1 bend.2 stem.1\nsection stop")
       == unsafe("Never enters and leaves a section: fork > north | bend | south > fork\n")
   })
@@ -100,7 +102,7 @@ test "every answer has all of its conflicts, sections or faults, and the open en
         gap sunset.1  # where it meets west.2
         gap sunset.2  # where it meets west.3
 
-        # {twins_open_ends}
+        # {no_train}# {twins_open_ends}
         """,
     }
 
@@ -111,7 +113,7 @@ test "every answer has all of its conflicts, sections or faults, and the open en
         The plan is safe.
         Switch the polarity of: sunrise
         Switch the polarity of: sunset
-        {twins_open_ends}
+        {no_train}{twins_open_ends}
         """,
     }
 
@@ -182,18 +184,17 @@ test "check keeps a block that's too short on the main track, if another will do
 
 test "propose keeps a plan that fits, and warns of one that's too short" with scenarios {
   with_tool(() => {
-    plan = run_command("propose balloon")
+    plan = run_command("propose balloon").stdout.replace("\n# {no_train}", "")
     warning = "# Too short: a train of 100 bridges north.1 and south.2, which are 90 apart.\n"
-    expect run_command("propose -", input: balloon_with_train(89)) == plan
-    expect run_command("propose -", input: balloon_with_train(100))
-      == unsafe("{warning}\n{plan.stdout}")
+    expect run_command("propose -", input: balloon_with_train(89)) == CommandResult { stdout: plan }
+    expect run_command("propose -", input: balloon_with_train(100)) == unsafe("{warning}\n{plan}")
 
     tight = "{twins_text}\nlength 5 east west sunrise\nlength 7 sunset\ntrain 8"
     expect run_command("propose -", input: tight) == unsafe("""
       # Too short: a train of 8 bridges sunrise.1 and sunrise.2, which are 5 apart.
       # Too short: a train of 8 bridges sunset.1 and sunset.2, which are 7 apart.
 
-      {run_command("propose twins").stdout}
+      {run_command("propose twins").stdout.replace("# {no_train}", "")}
       """)
   })
 }
@@ -287,7 +288,8 @@ const dumbbell_plan: Str = """
 test "with --share, the sections are printed as one, which check passes" with scenarios {
   with_tool(() => {
     write_file("dumbbell", dumbbell_text)
-    expect run_command("propose dumbbell") == CommandResult { stdout: dumbbell_plan }
+    expect run_command("propose dumbbell")
+      == CommandResult { stdout: "{dumbbell_plan}\n# {no_train}" }
 
     result = run_command("propose --share dumbbell")
     expect result == CommandResult {
@@ -298,11 +300,13 @@ test "with --share, the sections are printed as one, which check passes" with sc
         gap e1.1  # where it meets east.2
         gap e2.2  # where it meets east.3
 
+        # {no_train}
         """,
     }
 
-    expect run_command("check dumbbell -", input: result.stdout)
-      == CommandResult { stdout: "The plan is safe.\nSwitch the polarity of: w1 w2 e1 e2\n" }
+    expect run_command("check dumbbell -", input: result.stdout) == CommandResult {
+      stdout: "The plan is safe.\nSwitch the polarity of: w1 w2 e1 e2\n{no_train}",
+    }
   })
 }
 
@@ -394,7 +398,7 @@ test "sections that touch keep the gap between them when they share" with scenar
         gap f.2  # where it meets d.3
         gap f.3  # where it meets e.2
 
-        # Nothing is joined to a.1, b.1, d.1, e.1.
+        # {no_train}# Nothing is joined to a.1, b.1, d.1, e.1.
 
         """,
     }

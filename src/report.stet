@@ -17,8 +17,17 @@ pub fn conflicts(layout: Layout, found: [Conflict]) -> Text {
   text + open_ends(layout)
 }
 
-// This is the text form of a plan, so all of its remarks are comments.
 pub fn proposal(layout: Layout, plan: Plan) -> Text {
+  plan_text(layout, plan, unmeasured(layout, plan) + open_ends(layout))
+}
+
+pub fn short_proposal(layout: Layout, error: TooShort) -> Text {
+  warnings = error.bridges.map(bridge => "# {too_short(layout, bridge)}\n")
+  "{warnings.join("")}\n{plan_text(layout, error.plan, open_ends(layout))}"
+}
+
+// This is the text form of a plan, so all of its remarks are comments.
+fn plan_text(layout: Layout, plan: Plan, remarks: Str) -> Text {
   var paragraphs = List<Text>()
   for pieces in plan.sections(layout) {
     lines = pieces.map(piece => gap_lines(layout, plan, piece))
@@ -26,14 +35,9 @@ pub fn proposal(layout: Layout, plan: Plan) -> Text {
   }
 
   if paragraphs.is_empty() { paragraphs.push("# No conflicts, so no gaps.\n") }
-  remark = open_ends(layout)
-  if not remark.is_empty() { paragraphs.push("# {remark}") }
+  comments = remarks.lines().map(line => "# {line}\n")
+  if not comments.is_empty() { paragraphs.push(comments.join("")) }
   paragraphs.join("\n")
-}
-
-pub fn short_proposal(layout: Layout, error: TooShort) -> Text {
-  warnings = error.bridges.map(bridge => "# {too_short(layout, bridge)}\n")
-  "{warnings.join("")}\n{proposal(layout, error.plan)}"
 }
 
 fn gap_lines(layout: Layout, plan: Plan, piece: PieceId) -> Text {
@@ -59,6 +63,8 @@ pub fn verdict(layout: Layout, plan: Plan, faults: [Fault]) -> Text {
     for pieces in plan.sections(layout) {
       text += "Switch the polarity of: {piece_names(layout, pieces)}\n"
     }
+
+    text += unmeasured(layout, plan)
   }
 
   for fault in faults { text += "{describe_fault(layout, plan, fault)}\n" }
@@ -97,6 +103,12 @@ fn route(layout: Layout, plan: Plan, path: [Step]) -> Text {
   }
 
   text
+}
+
+// A plan that passes may still be too short in a way that the layout doesn't show.
+fn unmeasured(layout: Layout, plan: Plan) -> Text {
+  if plan.section_of.is_empty() or layout.train is not none { return "" }
+  "No train is given, so a section's gaps may be too close together.\n"
 }
 
 // A joint that was left out of the layout can hide a conflict, so every answer ends with this.

@@ -4,7 +4,7 @@ import ./conflicts { find_conflicts }
 import ./layout { End }
 import ./proposing { propose }
 import ./reading { read_plan }
-import ./samples { is_safe_by_model, random_layout, section_names, with_lengths }
+import ./samples { is_safe_by_model, no_train, random_layout, section_names, with_lengths }
 
 test "a printed proposal reads back as the same plan" {
   for seed in 0..500 {
@@ -85,7 +85,8 @@ test "a verdict says that a plan is safe just if it is, and then lists its secti
     text = verdict(layout, plan, faults)
     if is_safe_by_model(layout, plan) {
       switches = section_names(layout, plan).map(names => "Switch the polarity of: {names}\n")
-      expect text == "The plan is safe.\n{switches.join("")}{open_ends_line(layout)}"
+      remark = if switches.is_empty() { "" } else { no_train }
+      expect text == "The plan is safe.\n{switches.join("")}{remark}{open_ends_line(layout)}"
       passed += 1
     } else {
       expect not text.contains("safe")

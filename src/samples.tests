@@ -11,6 +11,8 @@ pub const wye_text: Str = embed "../layouts/wye.txt"
 const dogbone_text: Str = embed "../layouts/dogbone.txt"
 const staging_text: Str = embed "../layouts/staging.txt"
 
+pub const no_train: Str = "No train is given, so a section's gaps may be too close together.\n"
+
 // The balloon's loop is 90 long.
 pub fn balloon_with_train(train: Int) -> Text {
   "{balloon_text}length 30 north bend south\nlength 100 stem\nlength 20 fork\ntrain {train}\n"
