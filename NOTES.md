@@ -1,10 +1,7 @@
 # Notes
 
 ## Open questions about the spec
-- **What should `--share` do when one switch for all of the sections wouldn't pass `check`?** The
-  ticket asks for one switch, but the train may bridge the gaps of two sections that are close, and
-  two that touch may short once they're one. Rules 1, 2, 7 and 9 come first. So here the sections
-  share as far as `check` allows, the plan has several `section` lines, and the exit code is 0.
+None.
 
 ## Rules that must always hold
 1. Every reversing path crosses gaps where it enters an isolated section, and again where it leaves

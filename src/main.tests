@@ -310,6 +310,16 @@ test "with --share, the sections are printed as one, which check passes" with sc
   })
 }
 
+const readme_text: Str = embed "../README.md"
+const shared_example_text: Str = embed "../layouts/dumbbell.txt"
+
+test "README.md's example of --share has a train, and prints what's shown there" {
+  layout = reading.read_layout(shared_example_text)
+  shown = propose_plan(layout, true).text.lines().map(line => "    {line}\n").join("")
+  expect layout.train is not none
+  expect readme_text.contains("propose --share layouts/dumbbell.txt\n{shown}\n")
+}
+
 test "a shared section's pieces and gaps go by the layout's order" with scenarios {
   with_tool(() => {
     layout = dumbbell_with_train(400, 150).replace("main w1 w2 e1 e2", "e2 w1 main e1 w2")
