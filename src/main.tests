@@ -489,6 +489,70 @@ test "with lengths but no train, check says so, unless there's no section" with 
   })
 }
 
+test "with a train, propose says that a section with an open end may get too short" with scenarios {
+  with_tool(() => {
+    layout = """
+      turnout f s g
+      track a b line loop
+      join f.2    a.1    A-A
+      join a.2    s.1    A-A
+      join s.2    b.1    A-A
+      join b.2    f.3    A-B
+      join s.3    line.1 A-A
+      join line.2 g.1    A-A
+      join g.2    loop.1 A-A
+      join loop.2 g.3    A-B
+      length 20 f s g
+      length 60 a b
+      length 200 line loop
+      train 100
+      """
+    expect run_command("propose -", input: layout) == CommandResult {
+      stdout: """
+        section f
+        gap f.2  # where it meets a.1
+        gap f.3  # where it meets b.2
+
+        section loop
+        gap loop.1  # where it meets g.2
+        gap loop.2  # where it meets g.3
+
+        # A section may be too short once track is laid at f.1.
+        # Nothing is joined to f.1.
+
+        """,
+    }
+  })
+}
+
+test "with a train, check names just the open ends that are in a section" with scenarios {
+  with_tool(() => {
+    layout = """
+      turnout fork
+      three_way yard
+      track north south
+      join fork.2  north.1 A-A
+      join north.2 yard.1  A-A
+      join yard.3  south.1 A-A
+      join south.2 fork.3  A-B
+      length 20 fork yard
+      length 80 north south
+      train 100
+      """
+    write_file("yard", layout)
+    expect run_command("check yard -", input: "section north yard south\ngap fork.2 fork.3")
+      == CommandResult {
+        stdout: """
+          The plan is safe.
+          Switch the polarity of: yard north south
+          A section may be too short once track is laid at yard.2, yard.4.
+          Nothing is joined to fork.1, yard.2, yard.4.
+
+          """,
+      }
+  })
+}
+
 // What each command answers, with and without --share, and for plans that pass and that don't.
 fn all_answers(layout: Layout, seed: Int) -> List<Answer> {
   var answers: List<Answer> = [
