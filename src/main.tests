@@ -578,13 +578,18 @@ fn remarks_by_model(layout: Layout, answer: Answer) -> List<Text> {
   }
 
   open = layout.open_ends().map(end => layout.end_name(end))
+  risky = open.filter(end => passed.has(end.cut('.').0))
   if layout.train is none and not passed.is_empty() { remarks.push(no_train) }
+  if layout.train is not none and not risky.is_empty() {
+    remarks.push("A section may be too short once track is laid at {risky.join(", ")}.\n")
+  }
+
   if not open.is_empty() { remarks.push("Nothing is joined to {open.join(", ")}.\n") }
   remarks
 }
 
 test "every answer ends by saying what wasn't measured, and says it nowhere else" {
-  var no_train_count = 0
+  var no_train_count = 0, open_end_count = 0
   for seed in 0..1500 {
     bare = random_layout(seed, 12)
     var measured = copy bare
@@ -602,11 +607,12 @@ test "every answer ends by saying what wasn't measured, and says it nowhere else
         expect answer.text.strip_suffix(ending) is some(rest)
           and not (rest.ends_with("\n") or rest.contains("may be"))
         if ending.contains(no_train) { no_train_count += 1 }
+        if ending.contains("once track is laid") { open_end_count += 1 }
       }
     }
   }
 
-  expect no_train_count > 1000
+  expect no_train_count > 1000 and open_end_count > 100
 }
 
 test "with a train, a piece that has no length is refused" with scenarios {
