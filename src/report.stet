@@ -2,7 +2,7 @@
 import ./checking { Fault }
 import ./conflicts { Conflict }
 import ./fitting { Bridge }
-import ./layout { JointId, Layout, PieceId }
+import ./layout { End, JointId, Layout, PieceId }
 import ./plan { Plan }
 import ./proposing { Incurable, TooShort }
 import ./reversing { Step }
@@ -107,12 +107,22 @@ fn route(layout: Layout, plan: Plan, path: [Step]) -> Text {
 
 // A plan that passes may still be too short in a way that the layout doesn't show.
 fn unmeasured(layout: Layout, plan: Plan) -> Text {
-  if plan.section_of.is_empty() or layout.train is not none { return "" }
-  "No train is given, so a section's gaps may be too close together.\n"
+  if plan.section_of.is_empty() { return "" }
+  if layout.train is none {
+    return "No train is given, so a section's gaps may be too close together.\n"
+  }
+
+  ends = layout.open_ends().filter(end => plan.section_of.has(end.piece))
+  if ends.is_empty() { return "" }
+  "A section may be too short once track is laid at {end_names(layout, ends)}.\n"
 }
 
 // A joint that was left out of the layout can hide a conflict, so every answer ends with this.
 fn open_ends(layout: Layout) -> Text {
-  names = layout.open_ends().map(end => layout.end_name(end))
-  if names.is_empty() { "" } else { "Nothing is joined to {names.join(", ")}.\n" }
+  ends = layout.open_ends()
+  if ends.is_empty() { "" } else { "Nothing is joined to {end_names(layout, ends)}.\n" }
+}
+
+fn end_names(layout: Layout, ends: [End]) -> Text {
+  ends.map(end => layout.end_name(end)).join(", ")
 }
