@@ -182,6 +182,36 @@ test "check keeps a block that's too short on the main track, if another will do
   })
 }
 
+test "with gaps alone, check blames only the loop that lacks room" with scenarios {
+  with_tool(() => {
+    layout = """
+      turnout west east
+      track main tight a b c
+      join west.1  main.1  A-A
+      join main.2  east.1  A-A
+      join west.2  tight.1 A-A
+      join tight.2 west.3  A-B
+      join east.2  a.1     A-A
+      join a.2     b.1     A-A
+      join b.2     c.1     A-A
+      join c.2     east.3  A-B
+      length 20 west east
+      length 400 main
+      length 80 tight
+      length 200 a b
+      length 30 c
+      train 100
+      """
+    write_file("gaps", "gap tight.1 tight.2 a.1 c.1 c.2")
+    expect run_command("check - gaps", input: layout)
+      == unsafe("Too short: a train of 100 bridges tight.1 and tight.2, which are 80 apart.\n")
+    expect run_command("check - gaps", input: layout.replace("80 tight", "180 tight"))
+      == CommandResult {
+        stdout: "The plan is safe.\nSwitch the polarity of: tight\nSwitch the polarity of: a b\n",
+      }
+  })
+}
+
 test "propose keeps a plan that fits, and warns of one that's too short" with scenarios {
   with_tool(() => {
     plan = run_command("propose balloon").stdout.replace("\n# {no_train}", "")
