@@ -117,23 +117,76 @@ fn best_passing_choice(layout: Layout, gaps: Set<JointId>) -> Plan? {
   none
 }
 
-test "with a train, gaps get the best choice that passes, or else the one that they'd get without" {
+fn switching(gaps: Set<JointId>, blocks: [List<PieceId>]) -> Plan {
+  var plan = Plan { gaps }
+  for at, block in blocks {
+    for piece in block { plan.section_of[piece] = at }
+  }
+
+  plan
+}
+
+fn short_blocks(layout: Layout, gaps: Set<JointId>) -> List<List<PieceId>> {
+  distances = distances_by_model(layout)
+  blocks_by_model(layout, gaps)
+    .filter(block => not bridges_by_model(layout, distances, switching(gaps, [block])).is_empty())
+}
+
+// Switches every block, and returns each short one in turn to the main track if that's safe.
+fn blamed_by_model(layout: Layout, gaps: Set<JointId>) -> List<Fault> {
+  var switched = blocks_by_model(layout, gaps)
+  for block in short_blocks(layout, gaps) {
+    rest = switched.filter(other => other != block)
+    if is_safe_by_model(layout, switching(gaps, rest)) { switched = rest }
+  }
+
+  bridges_by_model(layout, distances_by_model(layout), switching(gaps, switched))
+    .map(bridge => Fault.too_short(bridge))
+}
+
+test "with a train, gaps get the best choice that passes, or else the slow model's blame" {
   var changed_count = 0, too_short_count = 0
   for seed in 0..3000 {
     unmeasured = random_layout(seed, 7)
     layout = with_lengths(unmeasured, seed)
     gaps = random_gaps(layout, seed)
     plan = choose_sections(layout, gaps)
+    faults = find_faults(layout, plan)
     without_train = choose_sections(unmeasured, gaps)
     if best_passing_choice(layout, gaps) is some(best) {
-      expect plan.sections(layout) == best.sections(layout) and find_faults(layout, plan).is_empty()
+      expect plan.sections(layout) == best.sections(layout) and faults.is_empty()
       if plan != without_train { changed_count += 1 }
+    } else if is_safe_by_model(layout, without_train) {
+      expect faults == blamed_by_model(layout, gaps) and not faults.is_empty()
+      expect needs_every_section(layout, plan)
+      too_short_count += 1
     } else {
-      faults = find_faults(layout, plan)
       expect plan == without_train and not faults.is_empty()
-      if faults[0] is :too_short(_) { too_short_count += 1 }
     }
   }
 
   expect changed_count > 20 and too_short_count > 200
+}
+
+test "no block is blamed if switching the blocks that fit would make it needless" {
+  var blamed_count = 0
+  for seed in 0..3000 {
+    layout = with_lengths(random_layout(seed, 16), seed)
+    gaps = random_gaps(layout, seed)
+    short = short_blocks(layout, gaps)
+    fitting = blocks_by_model(layout, gaps).filter(block => not short.has(block))
+    faults = find_faults(layout, choose_sections(layout, gaps))
+    blamed = short.filter(block => {
+      faults.any(fault => fault is :too_short(bridge) and block.has(bridge.first.piece))
+    })
+
+    for block in blamed {
+      others = blamed.filter(other => other != block)
+      expect not is_safe_by_model(layout, switching(gaps, fitting + others))
+    }
+
+    blamed_count += blamed.size
+  }
+
+  expect blamed_count > 1000
 }
