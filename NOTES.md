@@ -19,6 +19,7 @@ None.
 10. Sharing never adds, moves or removes a gap, and never moves a piece onto or off the main track.
 11. `--share` changes no answer unless it's given, and none that has exit code 1 or 2.
 12. No section is passed or proposed without a train unless I'm told so.
+13. With gaps alone, no block is blamed if switching the blocks that fit would make it needless.
 
 ## Other rules
 - A reversing path is any closed path of metal that joins one rail to the other, whether or not a
@@ -52,6 +53,7 @@ None.
 - When `check` chooses the sections, the blocks with the most turnouts, and then the most pieces,
   stay on the main track if they can. A block that's too short for the train always does, if some
   choice passes. If no choice is safe, it blames only the reversing paths that need more gaps.
+  Here an open end isn't a turnout, and a block's place in the layout is that of its first piece.
 - An end may be left open. Every answer lists those ends, since a forgotten joint can hide a conflict.
   A refusal, such as of a layout that can't be cured, is just its one line on standard error.
 - A remark on what wasn't measured comes just before that list, and only with exit code 0. The

@@ -109,6 +109,14 @@ pub fn find_bridges(layout: Layout, plan: Plan) -> List<Bridge> {
   bridges
 }
 
+pub fn short_sections(layout: Layout, plan: Plan) -> Set<SectionId> {
+  claim never panics
+  claim terminates
+  claim every section: SectionId { result.has(section) != section_fits(layout, plan, section) }
+
+  Set.of(find_bridges(layout, plan).filter_map(bridge => plan.section_of.get(bridge.first.piece)))
+}
+
 fn find_bridge(layout: Layout, train: Length, plan: Plan, pieces: [PieceId]) -> Bridge? {
   proved require layout.train == train
   proved require any section: SectionId { are_members(layout, plan, section, pieces) }

@@ -3,7 +3,7 @@ part proofs/sections
 
 import graph { UnionFind }
 import ./checking { Fault, find_wiring_faults, is_real_wiring_fault }
-import ./fitting { find_bridges, fits, section_fits }
+import ./fitting { fits, section_fits, short_sections }
 import ./forest { steps_from }
 import ./layout { Joint, JointId, Layout, PieceId, Rail }
 import ./plan { Plan, SectionId, cuts_off_every_section, has_polarity, is_isolated, is_safe, suits }
@@ -11,7 +11,8 @@ import ./reversing { Step, agrees_at, is_reversing, is_step }
 import ./wiring { Wiring, are_matched }
 
 // Makes a plan of gaps alone, by choosing sections among the blocks that they cut the track into.
-// If no choice is safe, every block is a section. If none that's safe fits, the train is ignored.
+// If no choice is safe, every block is a section. If none that's safe fits, a block that's too
+// short is a section only if those that fit can't do its job.
 pub fn choose_sections(layout: Layout, gaps: Set<JointId>) -> Plan {
   claim never panics
   claim terminates
@@ -35,9 +36,10 @@ pub fn choose_sections(layout: Layout, gaps: Set<JointId>) -> Plan {
   var plan = section_per_block(layout, gaps)
   if find_wiring_faults(layout, plan).is_empty() {
     spec blocks = plan
-    drop_short_sections(layout, edit plan)
+    too_short = short_sections(layout, plan)
+    drop_short_sections(layout, edit plan, too_short)
     spec longer = plan
-    drop_needless_sections(layout, edit plan)
+    drop_needless_sections(layout, edit plan, too_short)
     proof keeping_whole_sections(layout, blocks, longer)
     proof keeping_whole_sections(layout, longer, plan)
     proof checking.any_polarity_shows_safety(layout, plan)
@@ -123,18 +125,17 @@ pub fn section_per_block(layout: Layout, gaps: Set<JointId>) -> Plan {
 
 // Returns all of the sections that don't fit to the main track, unless that causes a short. A
 // section's gaps are the same whether its neighbors are sections or not, so the others still fit.
-fn drop_short_sections(layout: Layout, edit plan: Plan) {
+fn drop_short_sections(layout: Layout, edit plan: Plan, too_short: Set<SectionId>) {
   proved require has_polarity(layout, plan) and are_all_blocks(layout, plan)
+  proved require every id: SectionId { too_short.has(id) != section_fits(layout, plan, id) }
 
   claim never panics
   claim terminates
   claim has_polarity(layout, plan) and keeps_whole_sections(layout, old plan, plan)
   claim if has_passing_choice(layout, (old plan).gaps) { fits(layout, plan) }
 
-  bridges = find_bridges(layout, plan)
-  if bridges.is_empty() { return }
+  if too_short.is_empty() { return }
 
-  too_short = Set.of(bridges.filter_map(bridge => plan.section_of.get(bridge.first.piece)))
   rest = Plan { ..plan, section_of: plan.section_of.filter((_, id) => not too_short.has(id)) }
   faults = find_wiring_faults(layout, rest)
   prove keeps_fitting_sections(layout, plan, rest)
@@ -144,10 +145,11 @@ fn drop_short_sections(layout: Layout, edit plan: Plan) {
 }
 
 // Returns each section to the main track if that causes no short, and leaves the gaps alone. It
-// begins with the busiest, since trains should cross a switched section one at a time.
+// begins with those that are too short, and otherwise with the busiest, since trains should cross a
+// switched section one at a time.
 //
 // A section that isn't one connected block may be kept though it isn't needed.
-pub fn drop_needless_sections(layout: Layout, edit plan: Plan) {
+pub fn drop_needless_sections(layout: Layout, edit plan: Plan, too_short: Set<SectionId> = Set()) {
   proved require has_polarity(layout, plan)
 
   claim never panics
@@ -157,7 +159,12 @@ pub fn drop_needless_sections(layout: Layout, edit plan: Plan) {
   claim keeps_whole_sections(layout, old plan, plan)
 
   var wiring = wire_up(layout, plan), sections = plan.sections(layout)
-  sections.sort_by(pieces => (-turnout_count(layout, pieces), -pieces.size))
+  sections.sort_by(pieces => {
+    is_short =
+      pieces is [piece, ..] and plan.section_of.get(piece) is some(id) and too_short.has(id)
+    (not is_short, -turnout_count(layout, pieces), -pieces.size)
+  })
+
   for pieces in sections {
     invariant identical(plan.gaps, old plan.gaps)
     invariant has_polarity(layout, plan) and has_no_new_border(layout, old plan, plan)

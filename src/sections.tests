@@ -170,7 +170,7 @@ test "with a train, gaps get the best choice that passes, or else the slow model
 
 test "no block is blamed if switching the blocks that fit would make it needless" {
   var blamed_count = 0
-  for seed in 0..3000 {
+  for seed in 0..4000 {
     layout = with_lengths(random_layout(seed, 16), seed)
     gaps = random_gaps(layout, seed)
     short = short_blocks(layout, gaps)
