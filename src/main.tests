@@ -304,6 +304,85 @@ test "propose takes in a siding, and finds several sections if one won't do" wit
   })
 }
 
+// A balloon loop that only fits the train if its section takes in the spur.
+const spur_loop_text: Str = """
+  turnout east spur
+  track e1 e2 stub
+  buffer stop
+  join east.2 e1.1   A-A
+  join e1.2   spur.1 A-A
+  join spur.2 e2.1   A-A
+  join e2.2   east.3 A-B
+  join spur.3 stub.1 A-A
+  join stub.2 stop.1 A-A
+  length 20 east spur
+  length 80 e1 e2 stub
+  train 100
+  """
+
+test "a loop without room doesn't stop propose from lengthening another's section" with scenarios {
+  with_tool(() => {
+    layout = """
+      {spur_loop_text}
+      turnout west
+      track main tight
+      join west.1  main.1  A-A
+      join main.2  east.1  A-A
+      join west.2  tight.1 A-A
+      join tight.2 west.3  A-B
+      length 20 west
+      length 400 main
+      length 80 tight
+      """
+    expect run_command(each("propose -", "propose --share -"), input: layout) == unsafe("""
+      # Too short: a train of 100 bridges tight.1 and tight.2, which are 80 apart.
+
+      section spur e1 e2 stub stop
+      gap e1.1  # where it meets east.2
+      gap e2.2  # where it meets east.3
+
+      section tight
+      gap tight.1  # where it meets west.2
+      gap tight.2  # where it meets west.3
+
+      """)
+  })
+}
+
+test "propose keeps a section with three gaps that fits, and swaps one that doesn't"
+    with scenarios {
+  with_tool(() => {
+    layout = """
+      three_way fan
+      turnout merge
+      track back
+      join fan.2  merge.3 A-A
+      join fan.4  merge.2 A-B
+      join fan.3  back.2  A-B
+      join back.1 merge.1 A-B
+      length 20 fan merge
+      length 150 back
+      {spur_loop_text}
+      """
+    expect run_command("propose -", input: layout) == CommandResult {
+      stdout: """
+        section fan
+        gap fan.2  # where it meets merge.3
+        gap fan.3  # where it meets back.2
+        gap fan.4  # where it meets merge.2
+
+        section spur e1 e2 stub stop
+        gap e1.1  # where it meets east.2
+        gap e2.2  # where it meets east.3
+
+        # A section may be too short once track is laid at fan.1.
+        # Nothing is joined to fan.1, east.1.
+
+        """,
+    }
+  })
+}
+
 const dumbbell_plan: Str = """
   section w1 w2
   gap w1.1  # where it meets west.2
