@@ -2,8 +2,9 @@ import random
 import ./layout { End }
 import ./reading { read_layout }
 import ./samples {
-  add_run, balloon, bridges_by_model, distances_by_model, dogbone, is_safe_by_model,
-  needs_every_section, oval, random_layout, section_names, shorts, staging, with_lengths, wye,
+  add_run, balloon, bridges_by_model, distances_by_model, dogbone, fitting_two_gap_sections,
+  is_safe_by_model, needs_every_section, oval, overlaps, plan_with, random_layout, section_names,
+  shorts, staging, turnouts_in, with_lengths, wye,
 }
 import ./sections { choose_sections }
 
@@ -158,7 +159,8 @@ test "with a train, the usual plan stands if it fits, and no other is given unle
     distances = distances_by_model(layout)
     bridges = bridges_by_model(layout, distances, usual)
     plan = propose(layout) catch TooShort(error) {
-      expect not bridges.is_empty() and error == TooShort { plan: usual, bridges }
+      expect not bridges.is_empty() and not error.bridges.is_empty()
+      expect error.bridges == bridges_by_model(layout, distances, error.plan)
       expect plan_stretches(layout, usual.gaps) is none
       too_short_count += 1
       continue
@@ -170,6 +172,62 @@ test "with a train, the usual plan stands if it fits, and no other is given unle
   }
 
   expect kept_count > 100 and changed_count > 50 and too_short_count > 500
+}
+
+fn is_short(layout: Layout, section: [PieceId]) -> Bool {
+  not bridges_by_model(layout, distances_by_model(layout), plan_with(layout, [section])).is_empty()
+}
+
+// Those of the options that could take the section's place, with the plan's others as they are.
+fn stand_ins(
+  layout: Layout,
+  plan: Plan,
+  section: [PieceId],
+  options: [List<PieceId>],
+) -> List<List<PieceId>> {
+  others = plan.sections(layout).filter(other => other != section)
+  options.filter(option => {
+    not overlaps(others, option) and is_safe_by_model(layout, plan_with(layout, others + [option]))
+  })
+}
+
+test "a section stays too short only if no two-gap section that fits could take its place" {
+  var unchanged_count = 0, cured_count = 0, partly_cured_count = 0
+  for seed in 0..20_000 {
+    unmeasured = random_layout(seed, 10)
+    layout = with_lengths(unmeasured, seed)
+    usual = propose(unmeasured) catch _incurable { continue }
+    were_short = usual.sections(layout).filter(section => is_short(layout, section))
+    if were_short.is_empty() or plan_stretches(layout, usual.gaps) is not none { continue }
+
+    options = fitting_two_gap_sections(layout)
+    plan = propose(layout) catch TooShort(error) { error.plan }
+    if were_short.all(section => stand_ins(layout, usual, section, options).is_empty()) {
+      expect plan == usual
+      unchanged_count += 1
+      continue
+    }
+
+    sections = plan.sections(layout)
+    expect plan.gaps == plan_with(layout, sections).gaps
+    expect is_safe_by_model(layout, plan) and needs_every_section(layout, plan)
+
+    still_short = sections.filter(section => is_short(layout, section))
+    for section in still_short { expect stand_ins(layout, plan, section, options).is_empty() }
+
+    // Each new section took the place of a short one, and has as few turnouts as it could.
+    added = sections.filter(section => not usual.sections(layout).has(section))
+    expect added.size + still_short.size <= were_short.size
+    for section in added {
+      rivals = stand_ins(layout, plan, section, options)
+      expect rivals.has(section)
+      expect rivals.map(rival => turnouts_in(layout, rival)).min() == turnouts_in(layout, section)
+    }
+
+    if still_short.is_empty() { cured_count += 1 } else { partly_cured_count += 1 }
+  }
+
+  expect unchanged_count > 1000 and cured_count > 10 and partly_cured_count > 100
 }
 
 test "a short loop elsewhere doesn't move a dogbone's sections from its ends to its crossovers" {

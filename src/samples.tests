@@ -250,3 +250,34 @@ pub fn bridges_by_model(layout: Layout, distances: [List<Int?>], plan: Plan) -> 
 }
 
 fn place(end: End) -> Int { 10 * end.piece + end.number }
+
+pub fn plan_with(layout: Layout, sections: [List<PieceId>]) -> Plan {
+  var plan = Plan {}
+  for section, pieces in sections {
+    for piece in pieces { plan.section_of[piece] = section }
+  }
+
+  plan.gaps = Set.of(layout.joint_ids().filter(id => plan.is_border(layout.joints[id])))
+  plan
+}
+
+// Tries every set of pieces, whether they touch or not.
+pub fn fitting_two_gap_sections(layout: Layout) -> List<List<PieceId>> {
+  pieces = List<PieceId>.filled_by(layout.pieces.size, piece => piece)
+  distances = distances_by_model(layout)
+  List
+    .filled_by(1 << pieces.size, bits => pieces.filter(piece => ((bits >> piece) & 1) == 1))
+    .filter(section => {
+      plan = plan_with(layout, [section])
+      plan.gaps.size == 2 and bridges_by_model(layout, distances, plan).is_empty()
+    })
+}
+
+pub fn turnouts_in(layout: Layout, pieces: [PieceId]) -> Int {
+  pieces.count(piece => layout.pieces[piece].kind.end_count > 2)
+    + layout.open_ends().count(end => pieces.has(end.piece))
+}
+
+pub fn overlaps(sections: [List<PieceId>], pieces: [PieceId]) -> Bool {
+  sections.any(section => section.any(piece => pieces.has(piece)))
+}

@@ -1,7 +1,7 @@
 import ./reading { read_layout }
 import ./samples {
-  bridges_by_model, distances_by_model, is_safe_by_model, needs_every_section, random_layout,
-  section_names, shorts, with_lengths,
+  fitting_two_gap_sections, is_safe_by_model, needs_every_section, overlaps, plan_with,
+  random_layout, section_names, shorts, turnouts_in, with_lengths,
 }
 
 fn planned(text: Str) -> List<Text>? {
@@ -37,33 +37,6 @@ test "an open end counts as a turnout" {
     == [section]
 }
 
-fn plan_with(layout: Layout, sections: [List<PieceId>]) -> Plan {
-  var plan = Plan {}
-  for section, pieces in sections {
-    for piece in pieces { plan.section_of[piece] = section }
-  }
-
-  plan.gaps = Set.of(layout.joint_ids().filter(id => plan.is_border(layout.joints[id])))
-  plan
-}
-
-// Tries every set of pieces, whether they touch or not.
-fn fitting_two_gap_sections(layout: Layout) -> List<List<PieceId>> {
-  pieces = List<PieceId>.filled_by(layout.pieces.size, piece => piece)
-  distances = distances_by_model(layout)
-  List
-    .filled_by(1 << pieces.size, bits => pieces.filter(piece => ((bits >> piece) & 1) == 1))
-    .filter(section => {
-      plan = plan_with(layout, [section])
-      plan.gaps.size == 2 and bridges_by_model(layout, distances, plan).is_empty()
-    })
-}
-
-fn turnouts_in(layout: Layout, pieces: [PieceId]) -> Int {
-  pieces.count(piece => layout.pieces[piece].kind.end_count > 2)
-    + layout.open_ends().count(end => pieces.has(end.piece))
-}
-
 // Small layouts that have a conflict.
 fn trial_layouts() -> List<Layout> {
   List
@@ -86,10 +59,6 @@ test "if one section would do, the plan has just one, with as few turnouts as ca
   }
 
   expect found_count > 1000
-}
-
-fn overlaps(sections: [List<PieceId>], pieces: [PieceId]) -> Bool {
-  sections.any(section => section.any(piece => pieces.has(piece)))
 }
 
 // Tries every way to add some of the options to the sections that are chosen so far.
