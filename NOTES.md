@@ -20,6 +20,7 @@ None.
 11. `--share` changes no answer unless it's given, and none that has exit code 1 or 2.
 12. No section is passed or proposed without a train unless I'm told so.
 13. With gaps alone, no block is blamed if switching the blocks that fit would make it needless.
+14. `propose` never calls a section too short if a two-gap section that fits could take its place.
 
 ## Other rules
 - A reversing path is any closed path of metal that joins one rail to the other, whether or not a
@@ -34,6 +35,10 @@ None.
 - If that doesn't fit the train, the search counts a `three_way` or a `slip` as one turnout. Of
   sections with as many turnouts, it prefers one on the same loops as a gap of the first proposal,
   and then the one with the most pieces.
+- A swap breaks ties in the same way. Its turnouts are the fewest beside the other sections as
+  they're printed, so it's made again if a later change allows a better one.
+- A swap may make another section needless, even one that fits. That one is dropped, and if there's a
+  choice, those that are too short go first.
 - A length is written in the digits 0 to 9 alone. A buffer may have one, which is never used.
 - A missing length is reported at the `train` line, and by all three commands.
 - "Too short" lines go by the layout's order of the first end that each names.

@@ -14,6 +14,19 @@ pub fn Plan.is_border(self, joint: Joint) -> Bool {
   @section_of.get(joint.first.piece) != @section_of.get(joint.second.piece)
 }
 
+// The joints that need a gap.
+pub fn Plan.borders(self, layout: Layout) -> Set<JointId> {
+  claim never panics
+  claim every id, joint in layout.joints { result.has(id) == @is_border(joint) }
+
+  var borders = Set<JointId>()
+  for id, joint in layout.joints {
+    if @is_border(joint) { borders.add(id) }
+  }
+
+  borders
+}
+
 // The pieces of each section, in the layout's order.
 pub fn Plan.sections(self, layout: Layout) -> List<List<PieceId>> {
   claim never panics

@@ -8,6 +8,7 @@ import ./reversing { Step, is_reversing }
 import ./runs { Runs }
 import ./sections { drop_needless_sections }
 import ./stretches { plan_stretches }
+import ./swapping { swap_short_sections }
 
 // This joint joins a piece to itself with its rails crossed. A section needs two gaps, and that
 // path has only one joint.
@@ -42,21 +43,24 @@ pub fn propose(layout: Layout) -> Plan {
   }
 
   plan = propose_without_train(layout)
-  bridges = find_bridges(layout, plan)
-  if bridges.is_empty() { return plan }
+  if find_bridges(layout, plan).is_empty() { return plan }
 
   // The search is only tested, so its answer has to pass the check, which is proved.
   if plan_stretches(layout, plan.gaps) is some(other) and find_faults(layout, other).is_empty() {
     return other
   }
 
-  fail TooShort { plan, bridges }
+  swapped = swap_short_sections(layout, plan)
+  if find_faults(layout, swapped).is_empty() { return swapped }
+  fail TooShort { plan: swapped, bridges: find_bridges(layout, swapped) }
 }
 
 fn propose_without_train(layout: Layout) -> Plan {
   claim never panics
   claim terminates
-  claim if succeeds { is_safe(layout, result) and can_be_wired(layout, result) }
+  claim if succeeds {
+    is_safe(layout, result) and can_be_wired(layout, result) and has_polarity(layout, result)
+  }
 
   // A layout without conflicts gets no gaps.
   claim if every path: List<Step> { not is_reversing(layout, path) } {
@@ -95,10 +99,7 @@ fn isolate(layout: Layout, clashes: [JointId]) -> Plan {
 
   var plan = put_borders_at(layout, clashes)
   drop_needless_sections(layout, edit plan)
-  for id, joint in layout.joints {
-    if plan.is_border(joint) { plan.gaps.add(id) }
-  }
-
+  plan.gaps = plan.borders(layout)
   proof checking.any_polarity_shows_safety(layout, plan)
   plan
 }

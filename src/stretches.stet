@@ -2,7 +2,7 @@
 //
 // Such a section is a stretch of one series, with all of the sidings and dead ends along it. If it
 // has no conflict of its own, it cures the loops through that series and no others, wherever its
-// gaps are. So only the best stretch of each series matters.
+// gaps are. So a whole new plan needs only the best stretch of each series.
 import graph { UnionFind }
 import ./layout { JointId, Layout, Length, PieceId }
 import ./plan { Plan }
@@ -13,29 +13,20 @@ import ./series { are_steps, find_series }
 import ./wiring { Wiring }
 
 // A section that fits, and has no conflict inside it.
-data Stretch { entry: Step, exit: JointId, rank: Rank, cures_all: Bool }
+pub data Stretch { entry: Step, exit: JointId, rank: Rank, cures_all: Bool }
 
 // The lowest is best.
-data Rank { turnouts: i128, is_new_series: Bool, pieces_outside: i128 }
+pub data Rank { turnouts: i128, is_new_series: Bool, pieces_outside: i128 }
 
-Rank is Ordered
+pub Rank is Ordered
 
 // It's none if no such sections would do. Ties go to the series that have one of `usual_gaps`.
 pub fn plan_stretches(layout: Layout, usual_gaps: Set<JointId>) -> Plan? {
   claim never panics
   claim terminates
 
-  train = try layout.train
-  turnouts = List.filled_by(layout.pieces.size, piece => count_turnouts(layout, piece))
-  var stretches = List<Stretch>()
-  for series in find_series(layout) {
-    is_new_series = not series.any(step => usual_gaps.has(step.joint))
-    blocks = cut_into_blocks(layout, turnouts, series)
-    if best_stretch(layout, train, series, blocks, is_new_series) is some(best) {
-      stretches.push(best)
-    }
-  }
-
+  var stretches =
+    find_stretches(layout, usual_gaps).filter_map(series => series.min_by(stretch => stretch.rank))
   stretches.sort_by(stretch => stretch.rank)
   if stretches.first_where(stretch => stretch.cures_all) is some(single) {
     return plan_of(layout, [single])
@@ -44,12 +35,30 @@ pub fn plan_stretches(layout: Layout, usual_gaps: Set<JointId>) -> Plan? {
   plan_of(layout, try needed_stretches(layout, stretches))
 }
 
+// For each series, the best stretch that begins at each of its joints.
+pub fn find_stretches(layout: Layout, usual_gaps: Set<JointId>) -> List<List<Stretch>> {
+  claim never panics
+  claim terminates
+  claim every stretches in result { have_exits(layout, stretches) }
+
+  train = layout.train else return []
+  turnouts = List.filled_by(layout.pieces.size, piece => count_turnouts(layout, piece))
+  find_series(layout).map(series => {
+    is_new_series = not series.any(step => usual_gaps.has(step.joint))
+    stretches_along(layout, train, series, cut_into_blocks(layout, turnouts, series), is_new_series)
+  })
+}
+
+spec fn have_exits(layout: Layout, stretches: [Stretch]) -> Bool {
+  every stretch in stretches { stretch.exit < layout.joints.size }
+}
+
 // Begins with a cut in each stretch's series, and closes each one that can be, from the worst up.
 // So each that's left is needed, and no better one could take its place. None of them overlap,
 // since of two stretches that do, one cures all that the other does. It's none if all of them won't
 // do.
 fn needed_stretches(layout: Layout, best_first: [Stretch]) -> List<Stretch>? {
-  proved require every stretch in best_first { stretch.exit < layout.joints.size }
+  proved require have_exits(layout, best_first)
 
   claim never panics
 
@@ -69,23 +78,24 @@ fn needed_stretches(layout: Layout, best_first: [Stretch]) -> List<Stretch>? {
   needed
 }
 
-fn best_stretch(
+fn stretches_along(
   layout: Layout,
   train: Length,
   series: [Step],
   blocks: [Block],
   is_new_series: Bool,
-) -> Stretch? {
+) -> List<Stretch> {
   proved require layout.train is not none and are_steps(layout, series)
   proved require blocks.size == layout.pieces.size
 
   claim never panics
   claim terminates
-  claim if result is some(stretch) { stretch.exit < layout.joints.size }
+  claim have_exits(layout, result)
 
   cures_all = not blocks.any(block => block.has_conflict)
-  var best: Stretch? = none
+  var stretches = List<Stretch>()
   for at, entry in series {
+    var best: Stretch? = none
     within_reach = distances_from(layout, entry.joint, train)
     var rank = Rank { turnouts: 0, is_new_series, pieces_outside: layout.pieces.size }
     for exit in series[at + 1..] + series[..at] {
@@ -98,9 +108,11 @@ fn best_stretch(
       if best is some(other) and other.rank <= rank { continue }
       best = Stretch { entry, exit: exit.joint, rank, cures_all }
     }
+
+    if best is some(stretch) { stretches.push(stretch) }
   }
 
-  best
+  stretches
 }
 
 // An open end counts as a turnout, since more track may lie beyond it.
@@ -145,7 +157,7 @@ fn cut_into_blocks(layout: Layout, turnouts: [u8], series: [Step]) -> List<Block
   labels.map(label => blocks[label])
 }
 
-fn plan_of(layout: Layout, stretches: [Stretch]) -> Plan {
+pub fn plan_of(layout: Layout, stretches: [Stretch]) -> Plan {
   gaps = Set.of(stretches.flat_map(stretch => [stretch.entry.joint, stretch.exit]))
   blocks = section_per_block(layout, gaps).section_of
   chosen = Set.of(stretches.filter_map(stretch => blocks.get(stretch.entry.to)))

@@ -1,0 +1,87 @@
+import ./reading { read_layout }
+import ./samples { plan_with, section_names }
+
+// The sections that are left after the swaps, if each of these pieces begins as one.
+fn swapped(text: Str, names: Str) -> List<Text> {
+  layout = read_layout(text)
+  sections =
+    names.words().map(name => List.filled(1, layout.find_piece(name) else panic("no piece")))
+  first = plan_with(layout, sections)
+  if not find_wiring_faults(layout, first).is_empty() { panic("the first plan isn't safe") }
+  section_names(layout, swap_short_sections(layout, first))
+}
+
+test "a swap that makes either of two sections needless drops the one that's too short" {
+  layout = """
+    slip x y
+    track short long
+    turnout roomy tight
+    join x.1     short.1 A-A
+    join short.2 y.1     A-B
+    join x.2     long.1  A-A
+    join long.2  y.2     A-A
+    join x.3     roomy.2 A-A
+    join roomy.3 y.3     A-B
+    join x.4     tight.2 A-A
+    join tight.3 y.4     A-B
+    join roomy.1 tight.1 A-B
+    length 200 x y roomy long
+    length 20 tight short
+    train 100
+    """
+  expect swapped(layout, "short roomy tight") == ["long", "roomy"]
+}
+
+// At first only `yard`, with its two open ends, can replace `near`, since `far` is in the way.
+test "a swap is bettered once a section that was in its way has gone" {
+  layout = """
+    turnout in out
+    three_way yard
+    track near far
+    join yard.1 in.1   A-A
+    join in.2   near.1 A-A
+    join near.2 out.2  A-B
+    join in.3   far.1  A-A
+    join far.2  out.3  A-B
+    join out.1  yard.2 A-A
+    length 40 in out near far
+    length 200 yard
+    train 100
+    """
+  expect swapped(layout, "near far") == ["in out near far"]
+}
+
+// A random search found this tangle, where `a` can only replace `c` once `f` has replaced `h`.
+test "a section that couldn't be swapped gets another try after a later swap" {
+  layout = """
+    turnout a c d e g h i l m
+    three_way j k
+    track b f
+    join m.2 j.2 A-B
+    join m.1 i.2 A-B
+    join h.3 i.1 A-B
+    join h.2 j.3 A-A
+    join e.2 h.1 A-A
+    join k.2 l.3 A-B
+    join k.3 b.2 A-A
+    join j.1 d.2 A-B
+    join f.1 e.3 A-B
+    join l.1 j.4 A-B
+    join m.3 a.2 A-B
+    join k.4 g.2 A-B
+    join f.2 g.3 A-B
+    join l.2 k.1 A-B
+    join c.3 e.1 A-B
+    join c.1 d.3 A-A
+    join i.3 g.1 A-A
+    join b.1 d.1 A-A
+    join c.2 a.3 A-A
+    length 1 b c d i m
+    length 2 l
+    length 3 e h
+    length 4 j
+    length 5 a f g k
+    train 3
+    """
+  expect swapped(layout, "b c h i") == ["a", "i", "b", "f"]
+}
