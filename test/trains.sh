@@ -81,6 +81,25 @@ sed 's/^train .*/train 500000/' ring > tight
 expect_exit 1 propose tight
 expect_count '^# Too short' 1
 
+# A loop without room makes the search give up, so the other sections are swapped one at a time.
+try_swapping() {
+  cat "$1" - > cramped <<END
+turnout fork
+track loop
+length 10 fork loop
+join fork.2 loop.1 A-A
+join loop.2 fork.3 A-B
+END
+  expect_exit 1 propose cramped
+  expect_count '^# Too short' 1
+  expect_count '^section' $(($2 + 1))
+  expect_count '^gap' $((2 * $2 + 2))
+}
+
+try_swapping ring 1
+try_swapping slips 1
+try_swapping wyes 200
+
 # Every other slip is in one section, which has a gap at every joint.
 awk '/^join/ { print "gap", $2 } /^slip s[0-9]*[02468]$/ { names = names " " $2 }
   END { print "section" names }' slips > plan
