@@ -1,5 +1,7 @@
 # Reviews
 
+Points 1, 2, 4, 7, 9 and 11 below have since been mended, by the ticket at cc9ffa3.
+
 ## 2027-01-06, at 97deb36
 
 **No bug found.**
