@@ -545,6 +545,15 @@ test "--share changes nothing with one section or none, or if propose fails" wit
       expect result == run_command("propose {file}") and result.exit_code == exit_code
     }
 
+    expect run_command("propose --share loop").stdout == """
+      section loop
+      gap loop.1  # where it meets fork.2
+      gap loop.2  # where it meets fork.3
+
+      # {no_train}# Nothing is joined to fork.1.
+
+      """
+
     warning = "# Too short: a train of 150 bridges e1.1 and e2.2, which are 120 apart.\n"
     expect run_command("propose --share tight") == unsafe("{warning}\n{dumbbell_plan}")
   })
