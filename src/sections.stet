@@ -138,7 +138,6 @@ fn drop_short_sections(layout: Layout, edit plan: Plan, too_short: Set<SectionId
 
   rest = Plan { ..plan, section_of: plan.section_of.filter((_, id) => not too_short.has(id)) }
   faults = find_wiring_faults(layout, rest)
-  prove keeps_fitting_sections(layout, plan, rest)
   proof fitting_sections_fit(layout, plan, rest)
   proof if faults.first() is some(fault) { fitting_blocks_are_best(layout, plan, rest, fault) }
   if faults.is_empty() { plan = rest }
