@@ -54,10 +54,11 @@ test "propose prints a plan that check passes" with scenarios {
 
 test "propose says what to do about a piece that shorts itself" with scenarios {
   with_tool(() => {
-    result = run_command("propose -", input: "turnout t\njoin t.2 t.3 A-B")
+    result = run_command("propose -", input: "turnout fork\njoin fork.2 fork.3 A-B")
     expect result.exit_code == 1 and result.stdout == ""
     expect result.stderr
-      == "polarity: no gaps can cure the short where t.2 meets t.3: add a piece of track there\n"
+      == "polarity: no gaps can cure the short where fork.2 meets fork.3: "
+        + "add a piece of track there\n"
   })
 }
 
@@ -762,5 +763,121 @@ test "a reader that goes away ends the tool with 141" with scenarios {
     process = start_command("conflicts oval")
     process.close_output()
     expect process.wait_for_exit(1m) == 141
+  })
+}
+
+// Two balloon loops, and a main line that stops just short of the east one.
+const unjoined_loops_text: Str = """
+  turnout west east
+  track main w1 w2 e
+  join west.1 main.1 A-A
+  join west.2 w1.1   A-A
+  join w1.2   w2.1   A-A
+  join w2.2   west.3 A-B
+  join east.2 e.1    A-A
+  join e.2    east.3 B-A
+  """
+
+test "conflicts covers every part of a layout, and names the ends between them" with scenarios {
+  with_tool(() => {
+    expect run_command("conflicts -", input: unjoined_loops_text) == unsafe("""
+      Conflict: west > w1 > w2 > west
+      Conflict: east > e > east
+      Nothing is joined to east.1, main.2.
+
+      """)
+  })
+}
+
+test "a plan that names one section gets no other, even where it has the gaps" with scenarios {
+  with_tool(() => {
+    write_file("loops", "{unjoined_loops_text}\njoin main.2 east.1 A-A\n")
+    expect run_command("check loops -", input: "section w1 w2\ngap w1.1\n") == unsafe("""
+      Missing gap: a section ends where w2.2 meets west.3
+      Short, with no gap on it: east > e > east
+
+      """)
+    expect run_command("check loops -", input: "section w1 w2\ngap w1.1 w2.2 e.1 e.2\n")
+      == unsafe("Never enters and leaves a section: east | e | east\n")
+  })
+}
+
+test "a loop that's too close to one neighbor still shares with a far one" with scenarios {
+  with_tool(() => {
+    layout = """
+      turnout fa fb fc branch
+      track a b c line
+      join fa.1     branch.1 A-A
+      join fb.1     branch.2 A-A
+      join branch.3 line.1   A-A
+      join line.2   fc.1     A-A
+      join fa.2     a.1      A-A
+      join a.2      fa.3     A-B
+      join fb.2     b.1      A-A
+      join b.2      fb.3     A-B
+      join fc.2     c.1      A-A
+      join c.2      fc.3     A-B
+      length 20 fa fb fc branch
+      length 200 a b c
+      length 300 line
+      train 60
+      """
+    expect run_command("propose --share -", input: layout) == CommandResult {
+      stdout: """
+        section a c
+        gap a.1  # where it meets fa.2
+        gap a.2  # where it meets fa.3
+        gap c.1  # where it meets fc.2
+        gap c.2  # where it meets fc.3
+
+        section b
+        gap b.1  # where it meets fb.2
+        gap b.2  # where it meets fb.3
+
+        """,
+    }
+  })
+}
+
+test "a train bridges a slip's gaps only by the ways that it can drive" with scenarios {
+  with_tool(() => {
+    layout = """
+      turnout fork
+      slip x
+      track north south
+      buffer left right
+      join fork.2  north.1 A-A
+      join north.2 x.2     A-A
+      join x.3     south.1 A-A
+      join south.2 fork.3  A-B
+      join x.1     left.1  A-A
+      join x.4     right.1 A-A
+      length 30 fork x
+      length 200 north south
+      train 100
+      """
+    write_file("slip", layout)
+    expect run_command("check slip -", input: "section x\ngap x.1 x.2 x.3 x.4\n") == unsafe("""
+      Too short: a train of 100 bridges x.1 and x.3, which are 30 apart.
+      Nothing is joined to fork.1.
+
+      """)
+  })
+}
+
+test "a section that's named may have a gap for block detection inside it" with scenarios {
+  with_tool(() => {
+    write_file("roomy", "{balloon_text}length 60 stem north bend south fork\ntrain 150\n")
+    plan = "section north bend south\ngap north.1 bend.1 south.2\n"
+    expect run_command("check roomy -", input: plan)
+      == CommandResult { stdout: "The plan is safe.\nSwitch the polarity of: north bend south\n" }
+  })
+}
+
+test "check refuses a gap at an open end" with scenarios {
+  with_tool(() => {
+    write_file("loops", unjoined_loops_text)
+    expect run_command("check loops -", input: "gap w1.1 w2.2\ngap east.1\n")
+      == refused("-:2: nothing is joined to east.1, so it can't have a gap")
   })
 }
