@@ -40,6 +40,17 @@ pub fn Plan.sections(self, layout: Layout) -> List<List<PieceId>> {
     }
   }
 
+  @pieces_by_section(layout).values()
+}
+
+// The same sections, in the same order, under their ids.
+internal fn Plan.pieces_by_section(self, layout: Layout) -> Map<SectionId, List<PieceId>> {
+  claim never panics
+  claim every section, pieces in result { are_members(layout, self, section, pieces) }
+  claim every piece in 0..layout.pieces.size {
+    if @section_of.get(piece) is some(section) { result.has(section) }
+  }
+
   var members = Map<SectionId, List<PieceId>>()
   for piece in 0..layout.pieces.size {
     invariant every section, pieces in members {
@@ -55,7 +66,7 @@ pub fn Plan.sections(self, layout: Layout) -> List<List<PieceId>> {
     if @section_of.get(piece) is some(section) { members.get_or_insert(section, []).push(piece) }
   }
 
-  members.values()
+  members
 }
 
 pub spec fn are_members(layout: Layout, plan: Plan, section: SectionId, pieces: [PieceId]) -> Bool {

@@ -157,20 +157,20 @@ pub fn drop_needless_sections(layout: Layout, edit plan: Plan, too_short: Set<Se
   claim has_polarity(layout, plan) and has_no_new_border(layout, old plan, plan)
   claim keeps_whole_sections(layout, old plan, plan)
 
-  var wiring = wire_up(layout, plan), sections = plan.sections(layout)
-  sections.sort_by(pieces => {
-    is_short =
-      pieces is [piece, ..] and plan.section_of.get(piece) is some(id) and too_short.has(id)
-    (not is_short, -turnout_count(layout, pieces), -pieces.size)
+  var sections = plan.pieces_by_section(layout).entry_list()
+  sections.sort_by((MapEntry { key: id, value: pieces }) => {
+    (not too_short.has(id), -turnout_count(layout, pieces), -pieces.size)
   })
 
-  for pieces in sections {
+  var wiring = wire_up(layout, plan)
+  for section in sections {
     invariant identical(plan.gaps, old plan.gaps)
     invariant has_polarity(layout, plan) and has_no_new_border(layout, old plan, plan)
     invariant keeps_whole_sections(layout, old plan, plan)
     invariant is_wiring_of(layout, plan, wiring)
-    invariant every others in sections { is_whole(layout, plan, others) }
+    invariant every other in sections { is_whole(layout, plan, other.value) }
 
+    pieces = section.value
     exits = exits_to_main(layout, plan, pieces)
     if wiring.would_short(layout, exits) { continue }
 

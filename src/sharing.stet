@@ -78,7 +78,7 @@ fn share_in_turn(layout: Layout, plan: Plan) -> Plan {
   claim only_merges(plan, result)
 
   var grouped = plan, switches = List<SectionId>()
-  for section in section_ids(layout, plan) {
+  for section, _ in plan.pieces_by_section(layout) {
     invariant only_merges(plan, grouped)
 
     if join_switch(layout, grouped, section, switches) is some(joined) {
@@ -105,10 +105,6 @@ fn join_switch(layout: Layout, plan: Plan, section: SectionId, switches: [Sectio
   }
 
   none
-}
-
-fn section_ids(layout: Layout, plan: Plan) -> List<SectionId> {
-  plan.sections(layout).filter_map(pieces => plan.section_of.get(try pieces.first()))
 }
 
 // The sections that have a gap which the train can bridge together with a gap of this one.
