@@ -75,6 +75,20 @@ pub spec fn are_members(layout: Layout, plan: Plan, section: SectionId, pieces: 
   }
 }
 
+pub spec fn has_no_new_border(layout: Layout, before: Plan, after: Plan) -> Bool {
+  every joint in layout.joints { before.is_border(joint) or not after.is_border(joint) }
+}
+
+pub spec fn splits_no_section(layout: Layout, plan: Plan, other: Plan) -> Bool {
+  every p in 0..layout.pieces.size {
+    every q in 0..layout.pieces.size {
+      if plan.section_of.has(p) and plan.section_of.get(p) == plan.section_of.get(q) {
+        other.section_of.get(p) == other.section_of.get(q)
+      }
+    }
+  }
+}
+
 // The polarity agrees at every joint within a section, and within the main track.
 pub spec fn suits(layout: Layout, plan: Plan, polarity: [Rail]) -> Bool {
   polarity.size == layout.pieces.size and every id, joint in layout.joints {

@@ -1,12 +1,12 @@
 // Proposes sections to isolate.
 import ./checking { find_faults, find_wiring_faults }
 import ./conflicts { are_clashes, find_conflicts }
+import ./dropping { drop_needless_sections }
 import ./fitting { Bridge, find_bridges, fits, is_real_bridge }
 import ./layout { Joint, JointId, Layout, PieceId }
 import ./plan { Plan, SectionId, can_be_wired, has_polarity, is_safe }
 import ./reversing { Step, is_reversing }
 import ./runs { Runs }
-import ./sections { drop_needless_sections }
 import ./stretches { plan_stretches }
 import ./swapping { swap_short_sections }
 

@@ -3,12 +3,13 @@ part proofs/sections
 
 import graph { UnionFind }
 import ./checking { Fault, find_wiring_faults, is_real_wiring_fault }
+import ./dropping { drop_needless_sections, keeps_whole_sections }
 import ./fitting { fits, section_fits, short_sections }
-import ./forest { steps_from }
-import ./layout { Joint, JointId, Layout, PieceId, Rail }
-import ./plan { Plan, SectionId, cuts_off_every_section, has_polarity, is_isolated, is_safe, suits }
-import ./reversing { Step, agrees_at, is_reversing, is_step }
-import ./wiring { Wiring, are_matched }
+import ./layout { Joint, JointId, Layout, PieceId }
+import ./plan {
+  Plan, SectionId, cuts_off_every_section, has_no_new_border, has_polarity, is_isolated, is_safe,
+  splits_no_section,
+}
 
 // Makes a plan of gaps alone, by choosing sections among the blocks that they cut the track into.
 // If no choice is safe, every block is a section. If none that's safe fits, a block that's too
@@ -67,16 +68,6 @@ pub spec fn has_block_sections(layout: Layout, plan: Plan) -> Bool {
   every other: Plan {
     if other.gaps == plan.gaps and cuts_off_every_section(layout, other) {
       splits_no_section(layout, plan, other)
-    }
-  }
-}
-
-spec fn splits_no_section(layout: Layout, plan: Plan, other: Plan) -> Bool {
-  every p in 0..layout.pieces.size {
-    every q in 0..layout.pieces.size {
-      if plan.section_of.has(p) and plan.section_of.get(p) == plan.section_of.get(q) {
-        other.section_of.get(p) == other.section_of.get(q)
-      }
     }
   }
 }
@@ -141,104 +132,4 @@ fn drop_short_sections(layout: Layout, edit plan: Plan, too_short: Set<SectionId
   proof fitting_sections_fit(layout, plan, rest)
   proof if faults.first() is some(fault) { fitting_blocks_are_best(layout, plan, rest, fault) }
   if faults.is_empty() { plan = rest }
-}
-
-// Returns each section to the main track if that causes no short, and leaves the gaps alone. It
-// begins with those that are too short, and otherwise with the busiest, since trains should cross a
-// switched section one at a time.
-//
-// A section that isn't one connected block may be kept though it isn't needed.
-pub fn drop_needless_sections(layout: Layout, edit plan: Plan, too_short: Set<SectionId> = Set()) {
-  proved require has_polarity(layout, plan)
-
-  claim never panics
-  claim terminates
-  claim identical(plan.gaps, old plan.gaps)
-  claim has_polarity(layout, plan) and has_no_new_border(layout, old plan, plan)
-  claim keeps_whole_sections(layout, old plan, plan)
-
-  var sections = plan.pieces_by_section(layout).entry_list()
-  sections.sort_by((MapEntry { key: id, value: pieces }) => {
-    (not too_short.has(id), -turnout_count(layout, pieces), -pieces.size)
-  })
-
-  var wiring = wire_up(layout, plan)
-  for section in sections {
-    invariant identical(plan.gaps, old plan.gaps)
-    invariant has_polarity(layout, plan) and has_no_new_border(layout, old plan, plan)
-    invariant keeps_whole_sections(layout, old plan, plan)
-    invariant is_wiring_of(layout, plan, wiring)
-    invariant every other in sections { is_whole(layout, plan, other.value) }
-
-    pieces = section.value
-    exits = exits_to_main(layout, plan, pieces)
-    if wiring.would_short(layout, exits) { continue }
-
-    spec before = plan
-    spec wiring_before = wiring
-    connect_exits(layout, edit wiring, exits)
-    return_to_main(edit plan, pieces)
-    proof dropping_is_harmless(layout, before, wiring_before, pieces, exits, plan, wiring)
-    proof dropping_keeps_whole_sections(layout, old plan, before, pieces, plan)
-  }
-}
-
-pub spec fn has_no_new_border(layout: Layout, before: Plan, after: Plan) -> Bool {
-  every joint in layout.joints { before.is_border(joint) or not after.is_border(joint) }
-}
-
-// Connects the joints within each section, and within the main track.
-fn wire_up(layout: Layout, plan: Plan) -> Wiring {
-  claim never panics
-  claim is_wiring_of(layout, plan, result)
-
-  var wiring = Wiring.new()
-  for at, joint in layout.joints {
-    invariant every polarity: List<Rail> {
-      if polarity.size == layout.pieces.size {
-        wiring.allows(polarity) == every id in 0..at {
-          plan.is_border(layout.joints[id]) or agrees_at(layout, polarity, id)
-        }
-      }
-    }
-
-    if not plan.is_border(joint) { wiring.connect(joint) }
-  }
-
-  wiring
-}
-
-fn exits_to_main(layout: Layout, plan: Plan, pieces: [PieceId]) -> List<Step> {
-  proved require every piece in pieces { piece < layout.pieces.size }
-
-  claim never panics
-  claim are_exits(layout, plan, pieces, result)
-
-  var exits = List<Step>()
-  for at, piece in pieces {
-    invariant are_exits(layout, plan, pieces[..at], exits)
-
-    exits += steps_from(layout, piece).filter(step => not plan.section_of.has(step.to))
-  }
-
-  exits
-}
-
-fn connect_exits(layout: Layout, edit wiring: Wiring, exits: [Step]) {
-  proved require every exit in exits { is_step(layout, exit) }
-
-  claim never panics
-  claim has_connected(layout, old wiring, exits, wiring)
-
-  for exit in exits { wiring.connect(layout.joints[exit.joint]) }
-}
-
-fn return_to_main(edit plan: Plan, pieces: [PieceId]) {
-  claim identical(plan.gaps, old plan.gaps) and has_dropped(old plan, pieces, plan)
-
-  for piece in pieces { plan.section_of.swap_remove(piece) }
-}
-
-fn turnout_count(layout: Layout, pieces: [PieceId]) -> Int {
-  pieces.count(piece => layout.pieces[piece].kind.has_branches())
 }

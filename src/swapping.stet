@@ -1,11 +1,11 @@
 // Mends a plan one section at a time, where the search can't find a whole new one.
 import ./checking { find_wiring_faults }
+import ./dropping { drop_needless_sections }
 import ./fitting { short_sections }
 import ./forest { Forest }
 import ./layout { JointId, Layout, PieceId }
 import ./plan { Plan, SectionId, cuts_off_every_section, has_polarity, is_safe }
 import ./reversing { agrees }
-import ./sections { drop_needless_sections }
 import ./stretches { Stretch, find_stretches, plan_of }
 
 // Swaps each section that's too short for the best stretch that can take its place, if there is
