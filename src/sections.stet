@@ -1,11 +1,11 @@
 // Decides which blocks of track need a switch for their polarity.
 part proofs/sections
 
-import graph { UnionFind }
+import ./blocks { find_blocks, switch_blocks }
 import ./checking { Fault, find_wiring_faults, is_real_wiring_fault }
 import ./dropping { drop_needless_sections, keeps_whole_sections }
 import ./fitting { fits, section_fits, short_sections }
-import ./layout { Joint, JointId, Layout, PieceId }
+import ./layout { JointId, Layout }
 import ./plan {
   Plan, SectionId, cuts_off_every_section, has_no_new_border, has_polarity, is_isolated, is_safe,
   splits_no_section,
@@ -84,34 +84,12 @@ pub spec fn needs_more_gaps(layout: Layout, gaps: Set<JointId>, fault: Fault) ->
   }
 }
 
-pub fn section_per_block(layout: Layout, gaps: Set<JointId>) -> Plan {
+fn section_per_block(layout: Layout, gaps: Set<JointId>) -> Plan {
   claim never panics
   claim identical(result.gaps, gaps) and cuts_off_every_section(layout, result)
   claim is_finest(layout, result) and are_all_blocks(layout, result)
 
-  var blocks = UnionFind.new()
-  for id, joint in layout.joints {
-    invariant every done in 0..id {
-      gaps.has(done) or is_in_one_block(blocks, layout.joints[done])
-    }
-
-    invariant every other: Plan {
-      if other.gaps == gaps and cuts_off_every_section(layout, other) {
-        splits_no_block(other, blocks)
-      }
-    }
-
-    if not gaps.has(id) { _ = blocks.union(joint.first.piece, joint.second.piece) }
-  }
-
-  var plan = Plan { gaps }
-  for piece, block in blocks.labels(layout.pieces.size) {
-    invariant every done in 0..piece { plan.section_of.get(done) == blocks.smallest_in_set(done) }
-
-    plan.section_of[piece] = block
-  }
-
-  plan
+  switch_blocks(gaps, find_blocks(layout, gaps), _ => true)
 }
 
 // Returns all of the sections that don't fit to the main track, unless that causes a short. A

@@ -87,8 +87,8 @@ test "every section that's chosen is needed" {
 }
 
 // The blocks that the gaps cut the track into, with the busiest first.
-fn blocks_by_model(layout: Layout, gaps: Set<JointId>) -> List<List<PieceId>> {
-  pieces = List<PieceId>.filled_by(layout.pieces.size, piece => piece)
+fn blocks_by_model(layout: Layout, gaps: Set<JointId>) -> List<List<layout.PieceId>> {
+  pieces = List<layout.PieceId>.filled_by(layout.pieces.size, piece => piece)
   lowest = label_blocks(layout, gaps)
   pieces
     .map(block => pieces.filter(piece => lowest[piece] == block))
@@ -117,7 +117,7 @@ fn best_passing_choice(layout: Layout, gaps: Set<JointId>) -> Plan? {
   none
 }
 
-fn switching(gaps: Set<JointId>, blocks: [List<PieceId>]) -> Plan {
+fn switching(gaps: Set<JointId>, blocks: [List<layout.PieceId>]) -> Plan {
   var plan = Plan { gaps }
   for at, block in blocks {
     for piece in block { plan.section_of[piece] = at }
@@ -126,7 +126,7 @@ fn switching(gaps: Set<JointId>, blocks: [List<PieceId>]) -> Plan {
   plan
 }
 
-fn short_blocks(layout: Layout, gaps: Set<JointId>) -> List<List<PieceId>> {
+fn short_blocks(layout: Layout, gaps: Set<JointId>) -> List<List<layout.PieceId>> {
   distances = distances_by_model(layout)
   blocks_by_model(layout, gaps)
     .filter(block => not bridges_by_model(layout, distances, switching(gaps, [block])).is_empty())

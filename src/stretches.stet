@@ -3,12 +3,11 @@
 // Such a section is a stretch of one series, with all of the sidings and dead ends along it. If it
 // has no conflict of its own, it cures the loops through that series and no others, wherever its
 // gaps are. So a whole new plan needs only the best stretch of each series.
-import graph { UnionFind }
+import ./blocks { BlockId, find_blocks, switch_blocks }
 import ./layout { JointId, Layout, Length, PieceId }
 import ./plan { Plan }
-import ./reversing { Step }
+import ./reversing { Step, is_step }
 import ./routes { distances_from }
-import ./sections { section_per_block }
 import ./series { are_steps, find_series }
 import ./wiring { Wiring }
 
@@ -39,18 +38,20 @@ pub fn plan_stretches(layout: Layout, usual_gaps: Set<JointId>) -> Plan? {
 pub fn find_stretches(layout: Layout, usual_gaps: Set<JointId>) -> List<List<Stretch>> {
   claim never panics
   claim terminates
-  claim every stretches in result { have_exits(layout, stretches) }
+  claim every stretches in result { are_in_layout(layout, stretches) }
 
   train = layout.train else return []
   turnouts = List.filled_by(layout.pieces.size, piece => count_turnouts(layout, piece))
   find_series(layout).map(series => {
     is_new_series = not series.any(step => usual_gaps.has(step.joint))
-    stretches_along(layout, train, series, cut_into_blocks(layout, turnouts, series), is_new_series)
+    stretches_along(layout, train, series, turnouts, is_new_series)
   })
 }
 
-spec fn have_exits(layout: Layout, stretches: [Stretch]) -> Bool {
-  every stretch in stretches { stretch.exit < layout.joints.size }
+spec fn are_in_layout(layout: Layout, stretches: [Stretch]) -> Bool {
+  every stretch in stretches {
+    is_step(layout, stretch.entry) and stretch.exit < layout.joints.size
+  }
 }
 
 // Begins with a cut in each stretch's series, and closes each one that can be, from the worst up.
@@ -58,7 +59,7 @@ spec fn have_exits(layout: Layout, stretches: [Stretch]) -> Bool {
 // since of two stretches that do, one cures all that the other does. It's none if all of them won't
 // do.
 fn needed_stretches(layout: Layout, best_first: [Stretch]) -> List<Stretch>? {
-  proved require have_exits(layout, best_first)
+  proved require are_in_layout(layout, best_first)
 
   claim never panics
 
@@ -82,24 +83,26 @@ fn stretches_along(
   layout: Layout,
   train: Length,
   series: [Step],
-  blocks: [Block],
+  turnouts: [u8],
   is_new_series: Bool,
 ) -> List<Stretch> {
   proved require layout.train is not none and are_steps(layout, series)
-  proved require blocks.size == layout.pieces.size
+  proved require turnouts.size == layout.pieces.size
 
   claim never panics
   claim terminates
-  claim have_exits(layout, result)
+  claim are_in_layout(layout, result)
 
-  cures_all = not blocks.any(block => block.has_conflict)
+  block_of = find_blocks(layout, Set.of(series.map(step => step.joint)))
+  contents = contents_of_blocks(layout, turnouts, block_of)
+  cures_all = not contents.any(block => block.has_conflict)
   var stretches = List<Stretch>()
   for at, entry in series {
     var best: Stretch? = none
     within_reach = distances_from(layout, entry.joint, train)
     var rank = Rank { turnouts: 0, is_new_series, pieces_outside: layout.pieces.size }
     for exit in series[at + 1..] + series[..at] {
-      block = blocks[exit.from]
+      block = contents[block_of[exit.from]]
       if block.has_conflict { break }
 
       rank.turnouts += block.turnouts
@@ -121,45 +124,46 @@ fn count_turnouts(layout: Layout, piece: PieceId) -> u8 {
   u8(open_ends + Int(layout.pieces[piece].kind.has_branches()))
 }
 
-data Block { turnouts: Size = 0, pieces: Size = 0, has_conflict: Bool = false }
+data Contents { turnouts: Size = 0, pieces: Size = 0, has_conflict: Bool = false }
 
-// For each piece, what's in its block once the joints of the series are cut.
-fn cut_into_blocks(layout: Layout, turnouts: [u8], series: [Step]) -> List<Block> {
-  proved require turnouts.size == layout.pieces.size
+// What's in each block, by its id.
+fn contents_of_blocks(layout: Layout, turnouts: [u8], block_of: [BlockId]) -> List<Contents> {
+  proved require turnouts.size == layout.pieces.size and block_of.size == layout.pieces.size
+  proved require every block in block_of { block < layout.pieces.size }
 
   claim never panics
   claim result.size == layout.pieces.size
 
-  cuts = Set.of(series.map(step => step.joint))
-  var groups = UnionFind.new(), wiring = Wiring.new()
-  var has_clash = List.filled(layout.pieces.size, false)
-  for id, joint in layout.joints {
-    if cuts.has(id) { continue }
-    _ = groups.union(joint.first.piece, joint.second.piece)
+  var contents = List.filled(layout.pieces.size, Contents {})
+  for piece, block in block_of {
+    invariant contents.size == block_of.size
+    invariant every each in contents { each.turnouts <= 255 * piece and each.pieces <= piece }
+
+    contents[block].turnouts += turnouts[piece]
+    contents[block].pieces += 1
+  }
+
+  var wiring = Wiring.new()
+  for joint in layout.joints {
+    block = block_of[joint.first.piece]
+    if block != block_of[joint.second.piece] { continue }
     if wiring.clashes_at(joint) {
-      has_clash[joint.first.piece] = true
+      contents[block].has_conflict = true
     } else {
       wiring.connect(joint)
     }
   }
 
-  labels = groups.labels(layout.pieces.size)
-  var blocks = List.filled(layout.pieces.size, Block {})
-  for piece, label in labels {
-    invariant blocks.size == labels.size
-    invariant every block in blocks { block.turnouts <= 255 * piece and block.pieces <= piece }
-
-    blocks[label].turnouts += turnouts[piece]
-    blocks[label].pieces += 1
-    if has_clash[piece] { blocks[label].has_conflict = true }
-  }
-
-  labels.map(label => blocks[label])
+  contents
 }
 
 pub fn plan_of(layout: Layout, stretches: [Stretch]) -> Plan {
+  proved require are_in_layout(layout, stretches)
+
+  claim never panics
+
   gaps = Set.of(stretches.flat_map(stretch => [stretch.entry.joint, stretch.exit]))
-  blocks = section_per_block(layout, gaps).section_of
-  chosen = Set.of(stretches.filter_map(stretch => blocks.get(stretch.entry.to)))
-  Plan { gaps, section_of: blocks.filter((_, block) => chosen.has(block)) }
+  block_of = find_blocks(layout, gaps)
+  entered = Set.of(stretches.map(stretch => block_of[stretch.entry.to]))
+  switch_blocks(gaps, block_of, block => entered.has(block))
 }

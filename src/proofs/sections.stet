@@ -1,15 +1,5 @@
 part of sections
 
-spec fn is_in_one_block(blocks: UnionFind, joint: Joint) -> Bool {
-  blocks.smallest_in_set(joint.first.piece) == blocks.smallest_in_set(joint.second.piece)
-}
-
-spec fn splits_no_block(plan: Plan, blocks: UnionFind) -> Bool {
-  every piece: PieceId {
-    plan.section_of.get(piece) == plan.section_of.get(blocks.smallest_in_set(piece))
-  }
-}
-
 // Wherever a plan with the same gaps has a border, and cuts off its sections, this one has one too.
 spec fn is_finest(layout: Layout, plan: Plan) -> Bool {
   every other: Plan {
