@@ -4,6 +4,7 @@
 pub module
 
 import ./src/checking
+import ./src/choosing
 import ./src/conflicts
 import ./src/fitting
 import ./src/layout as layouts
@@ -11,7 +12,6 @@ import ./src/plan as plans
 import ./src/proposing
 import ./src/reading
 import ./src/reversing
-import ./src/sections
 import ./src/sharing
 
 pub type Layout = layouts.Layout
@@ -96,7 +96,7 @@ pub fn find_faults(layout: Layout, plan: Plan) -> List<Fault> {
 pub fn choose_sections(layout: Layout, gaps: Set<JointId>) -> Plan {
   claim never panics
   claim terminates
-  claim result == sections.choose_sections(layout, gaps)
+  claim result == choosing.choose_sections(layout, gaps)
 
-  sections.choose_sections(layout, gaps)
+  choosing.choose_sections(layout, gaps)
 }

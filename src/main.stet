@@ -3,6 +3,7 @@ import cli
 import io
 import system
 import ./checking { find_faults }
+import ./choosing { choose_sections, has_passing_choice }
 import ./conflicts { find_conflicts }
 import ./fitting { fits }
 import ./layout { Layout }
@@ -11,7 +12,6 @@ import ./proposing { Incurable, TooShort, propose }
 import ./reading
 import ./report
 import ./reversing { Step, is_reversing }
-import ./sections { choose_sections, has_passing_choice }
 import ./sharing { propose_shared }
 
 // Finds where a model railroad's track shorts itself by looping back.

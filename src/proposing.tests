@@ -1,4 +1,5 @@
 import random
+import ./choosing { choose_sections }
 import ./layout { End }
 import ./reading { read_layout }
 import ./samples {
@@ -6,7 +7,6 @@ import ./samples {
   is_safe_by_model, needs_every_section, oval, overlaps, plan_with, random_layout, section_names,
   shorts, staging, turnouts_in, with_lengths, wye,
 }
-import ./sections { choose_sections }
 
 fn proposed(layout: Layout) -> List<Text> { section_names(layout, propose(layout)) }
 

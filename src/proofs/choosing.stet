@@ -1,4 +1,4 @@
-part of sections
+part of choosing
 
 // Wherever a plan with the same gaps has a border, and cuts off its sections, this one has one too.
 spec fn is_finest(layout: Layout, plan: Plan) -> Bool {

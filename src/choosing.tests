@@ -1,4 +1,5 @@
 import ./checking { find_faults }
+import ./layout { PieceId }
 import ./reading { read_layout, read_plan }
 import ./samples {
   balloon, bridges_by_model, distances_by_model, is_safe_by_model, label_blocks,
@@ -87,8 +88,8 @@ test "every section that's chosen is needed" {
 }
 
 // The blocks that the gaps cut the track into, with the busiest first.
-fn blocks_by_model(layout: Layout, gaps: Set<JointId>) -> List<List<layout.PieceId>> {
-  pieces = List<layout.PieceId>.filled_by(layout.pieces.size, piece => piece)
+fn blocks_by_model(layout: Layout, gaps: Set<JointId>) -> List<List<PieceId>> {
+  pieces = List<PieceId>.filled_by(layout.pieces.size, piece => piece)
   lowest = label_blocks(layout, gaps)
   pieces
     .map(block => pieces.filter(piece => lowest[piece] == block))
@@ -117,7 +118,7 @@ fn best_passing_choice(layout: Layout, gaps: Set<JointId>) -> Plan? {
   none
 }
 
-fn switching(gaps: Set<JointId>, blocks: [List<layout.PieceId>]) -> Plan {
+fn switching(gaps: Set<JointId>, blocks: [List<PieceId>]) -> Plan {
   var plan = Plan { gaps }
   for at, block in blocks {
     for piece in block { plan.section_of[piece] = at }
@@ -126,7 +127,7 @@ fn switching(gaps: Set<JointId>, blocks: [List<layout.PieceId>]) -> Plan {
   plan
 }
 
-fn short_blocks(layout: Layout, gaps: Set<JointId>) -> List<List<layout.PieceId>> {
+fn short_blocks(layout: Layout, gaps: Set<JointId>) -> List<List<PieceId>> {
   distances = distances_by_model(layout)
   blocks_by_model(layout, gaps)
     .filter(block => not bridges_by_model(layout, distances, switching(gaps, [block])).is_empty())

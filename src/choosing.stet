@@ -1,5 +1,5 @@
-// Decides which blocks of track need a switch for their polarity.
-part proofs/sections
+// For a plan of gaps alone, decides which blocks of track need a switch for their polarity.
+part proofs/choosing
 
 import ./blocks { find_blocks, switch_blocks }
 import ./checking { Fault, find_wiring_faults, is_real_wiring_fault }
@@ -94,6 +94,10 @@ fn section_per_block(layout: Layout, gaps: Set<JointId>) -> Plan {
 
 // Returns all of the sections that don't fit to the main track, unless that causes a short. A
 // section's gaps are the same whether its neighbors are sections or not, so the others still fit.
+//
+// `drop_needless_sections` also begins with the short ones, one at a time, which settles the blame
+// when they can't all go. It would drop them all here too, but it's only proved to do no harm, and
+// not to drop all that it can. This step is what proves that gaps pass whenever some choice does.
 fn drop_short_sections(layout: Layout, edit plan: Plan, too_short: Set<SectionId>) {
   proved require has_polarity(layout, plan) and are_all_blocks(layout, plan)
   proved require every id: SectionId { too_short.has(id) != section_fits(layout, plan, id) }
