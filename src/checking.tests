@@ -1,5 +1,7 @@
 import random
-import ./samples { balloon, is_safe_by_model, oval, random_layout, wye }
+import ./generators { random_layout }
+import ./models { is_safe_by_model }
+import ./samples { balloon, oval, wye }
 
 fn plan_of(gaps: [JointId], section: [PieceId]) -> Plan {
   Plan { gaps: Set.of(gaps), section_of: Map.of(section, piece => (piece, 1)) }

@@ -1,10 +1,12 @@
 import ./checking { find_faults }
+import ./generators { random_gaps, random_layout, with_lengths }
+import ./helpers { section_names }
 import ./layout { PieceId }
-import ./reading { read_layout, read_plan }
-import ./samples {
-  balloon, bridges_by_model, distances_by_model, is_safe_by_model, label_blocks,
-  needs_every_section, oval, random_gaps, random_layout, section_names, with_lengths, wye,
+import ./models {
+  bridges_by_model, distances_by_model, is_safe_by_model, label_blocks, needs_every_section,
 }
+import ./reading { read_layout, read_plan }
+import ./samples { balloon, oval, wye }
 
 // The sections that are chosen for these gaps, or none if the plan isn't safe.
 fn chosen(layout: Layout, gaps: Str) -> List<Text>? {

@@ -1,6 +1,7 @@
 import random
+import ./generators { add_run, random_layout }
 import ./layout { End }
-import ./samples { add_run, random_layout, shorts }
+import ./models { shorts }
 
 // The forest copes with any choice, so a poor one wouldn't break a proof.
 test "the closed joints are live and cause no short, and each other live joint would cause one" {

@@ -1,5 +1,7 @@
+import ./generators { random_layout }
+import ./models { shorts }
 import ./reading { read_layout }
-import ./samples { balloon, oval, random_layout, shorts, wye }
+import ./samples { balloon, oval, wye }
 
 fn conflict_names(layout: Layout) -> List<Text> {
   find_conflicts(layout)

@@ -1,6 +1,7 @@
 import random
+import ./generators { random_layout, with_lengths }
+import ./models { bridges_by_model, distances_by_model }
 import ./reading { read_layout, read_plan }
-import ./samples { bridges_by_model, distances_by_model, random_layout, with_lengths }
 
 // Each bridge in a ring of five pieces of track, a to e, whose lengths are all 10.
 fn bridges_in_ring(names: Str, train: Int, plan: Str) -> List<Text> {

@@ -1,6 +1,6 @@
 import random
+import ./generators { random_layout }
 import ./reversing { agrees, confirm_reversing }
-import ./samples { random_layout }
 
 // The searches prefer joints that span the live track, so only this test makes a tree use others.
 test "a clash at any live joint closes a reversing path, whichever joints are preferred" {

@@ -1,8 +1,10 @@
 // These tests run the real main on a simulated machine.
 import server/scenarios { CommandResult, run_command, start_command, write_file }
+import ./generators { random_gaps, random_layout, with_lengths }
+import ./helpers { no_train }
 import ./samples {
-  balloon_text, balloon_with_train, dumbbell_text, dumbbell_with_train, no_train, oval_text,
-  random_gaps, random_layout, siding_text, with_lengths, wye_text,
+  balloon_text, balloon_with_train, dumbbell_text, dumbbell_with_train, oval_text, siding_text,
+  wye_text,
 }
 
 // Two balloon loops, each with a fork whose first end is open.

@@ -1,12 +1,14 @@
 import random
 import ./choosing { choose_sections }
+import ./generators { add_run, random_layout, with_lengths }
+import ./helpers { plan_with, section_names }
 import ./layout { End }
-import ./reading { read_layout }
-import ./samples {
-  add_run, balloon, bridges_by_model, distances_by_model, dogbone, fitting_two_gap_sections,
-  is_safe_by_model, needs_every_section, oval, overlaps, plan_with, random_layout, section_names,
-  shorts, staging, turnouts_in, with_lengths, wye,
+import ./models {
+  bridges_by_model, distances_by_model, fitting_two_gap_sections, is_safe_by_model,
+  needs_every_section, overlaps, shorts, turnouts_in,
 }
+import ./reading { read_layout }
+import ./samples { balloon, dogbone, oval, staging, wye }
 
 fn proposed(layout: Layout) -> List<Text> { section_names(layout, propose(layout)) }
 

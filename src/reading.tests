@@ -1,5 +1,6 @@
+import ./generators { random_layout }
 import ./layout { Joint, Piece }
-import ./samples { random_layout, wye }
+import ./samples { wye }
 
 fn layout_error(text: Str) -> Text {
   _ = read_layout(text) catch e { return "{e.line_number}: {e.problem.message()}" }

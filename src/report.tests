@@ -1,10 +1,12 @@
 import random
 import ./checking { find_faults }
 import ./conflicts { find_conflicts }
+import ./generators { random_layout, with_lengths }
+import ./helpers { no_train, section_names }
 import ./layout { End }
+import ./models { is_safe_by_model }
 import ./proposing { propose }
 import ./reading { read_plan }
-import ./samples { is_safe_by_model, no_train, random_layout, section_names, with_lengths }
 
 test "a printed proposal reads back as the same plan" {
   for seed in 0..500 {

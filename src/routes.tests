@@ -1,5 +1,7 @@
+import ./generators { random_layout, with_lengths }
+import ./models { distances_by_model }
 import ./reading { read_layout }
-import ./samples { balloon_text, distances_by_model, random_layout, with_lengths }
+import ./samples { balloon_text }
 
 fn distance(layout: Layout, from: (Str, Int), to: (Str, Int), limit: Size = 1000) -> Size? {
   joints = [from, to].map(((name, number)) => {

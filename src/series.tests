@@ -1,4 +1,6 @@
-import ./samples { balloon, label_blocks, random_layout, staging }
+import ./generators { random_layout }
+import ./models { label_blocks }
+import ./samples { balloon, staging }
 
 fn joints_in_series(layout: Layout) -> List<List<JointId>> {
   find_series(layout).map(steps => steps.map(step => step.joint).sorted()).sorted()

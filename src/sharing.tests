@@ -1,11 +1,11 @@
 import random
+import ./generators { random_layout, random_layout_of, with_lengths }
+import ./helpers { section_names }
 import ./layout { End, Kind, PieceId }
+import ./models { bridges_by_model, distances_by_model, is_safe_by_model }
 import ./proposing { Incurable, TooShort }
 import ./reading { read_layout }
-import ./samples {
-  balloon, bridges_by_model, distances_by_model, dogbone, dumbbell_text, dumbbell_with_train,
-  is_safe_by_model, oval, random_layout, random_layout_of, section_names, with_lengths,
-}
+import ./samples { balloon, dogbone, dumbbell_text, dumbbell_with_train, oval }
 
 fn switched(layout: Layout) -> List<Text> { section_names(layout, propose_shared(layout)) }
 

@@ -1,8 +1,9 @@
-import ./reading { read_layout }
-import ./samples {
-  fitting_two_gap_sections, is_safe_by_model, needs_every_section, overlaps, plan_with,
-  random_layout, section_names, shorts, turnouts_in, with_lengths,
+import ./generators { random_layout, with_lengths }
+import ./helpers { plan_with, section_names }
+import ./models {
+  fitting_two_gap_sections, is_safe_by_model, needs_every_section, overlaps, shorts, turnouts_in,
 }
+import ./reading { read_layout }
 
 fn planned(text: Str) -> List<Text>? {
   layout = read_layout(text)

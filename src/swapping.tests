@@ -1,5 +1,5 @@
+import ./helpers { plan_with, section_names }
 import ./reading { read_layout }
-import ./samples { plan_with, section_names }
 
 // The sections that are left after the swaps, if each of these pieces begins as one.
 fn swapped(text: Str, names: Str) -> List<Text> {

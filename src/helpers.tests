@@ -1,0 +1,19 @@
+// Makes plans for the tests, and helps them to read answers.
+import ./layout { Layout, PieceId }
+import ./plan { Plan }
+
+pub const no_train: Str = "No train is given, so a section's gaps may be too close together.\n"
+
+pub fn plan_with(layout: Layout, sections: [List<PieceId>]) -> Plan {
+  var plan = Plan {}
+  for section, pieces in sections {
+    for piece in pieces { plan.section_of[piece] = section }
+  }
+
+  plan.gaps = Set.of(layout.joint_ids().filter(id => plan.is_border(layout.joints[id])))
+  plan
+}
+
+pub fn section_names(layout: Layout, plan: Plan) -> List<Text> {
+  plan.sections(layout).map(pieces => pieces.map(piece => layout.pieces[piece].name).join(" "))
+}
