@@ -1,35 +1,32 @@
 import random
 import ./generators { random_layout }
+import ./helpers { plan_with }
 import ./models { is_safe_by_model }
 import ./samples { balloon, oval, wye }
 
-fn plan_of(gaps: [JointId], section: [PieceId]) -> Plan {
-  Plan { gaps: Set.of(gaps), section_of: Map.of(section, piece => (piece, 1)) }
-}
-
 // In the balloon, the loop is pieces 2 to 4, and joints 2 and 5 are at its ends.
 test "a balloon loop needs a section with a gap at each end" {
-  expect find_faults(balloon(), plan_of([2, 5], [2, 3, 4])).is_empty()
-  expect find_faults(balloon(), plan_of([2], [2, 3, 4])) == [:missing_gap(5)]
+  expect find_faults(balloon(), plan_with(Set.of([2, 5]), [[2, 3, 4]])).is_empty()
+  expect find_faults(balloon(), plan_with(Set.of([2]), [[2, 3, 4]])) == [:missing_gap(5)]
   expect find_faults(balloon(), Plan {}) is [:short(_)]
-  expect find_faults(balloon(), plan_of([2], [])) is [:unswitched(_)]
-  expect find_faults(balloon(), plan_of([2, 5], [])) is [:unswitched(_)]
+  expect find_faults(balloon(), plan_with(Set.of([2]), [])) is [:unswitched(_)]
+  expect find_faults(balloon(), plan_with(Set.of([2, 5]), [])) is [:unswitched(_)]
 }
 
 test "a section can't hold a whole reversing path" {
-  expect find_faults(balloon(), plan_of([1], [2, 3, 4, 5])) is [:short(_)]
-  expect find_faults(balloon(), plan_of([1, 3], [2, 3, 4, 5])) is [:unswitched(_)]
+  expect find_faults(balloon(), plan_with(Set.of([1]), [[2, 3, 4, 5]])) is [:short(_)]
+  expect find_faults(balloon(), plan_with(Set.of([1, 3]), [[2, 3, 4, 5]])) is [:unswitched(_)]
 }
 
 // The wye's apex is piece 2. Joints 3 and 6 lead to its legs, and joint 7 to the tail, 7 and 8.
 test "a branch in a section has to be gapped too, or else be part of it" {
-  expect find_faults(wye(), plan_of([3, 6], [2])) == [:missing_gap(7)]
-  expect find_faults(wye(), plan_of([3, 6, 7], [2])).is_empty()
-  expect find_faults(wye(), plan_of([3, 6], [2, 7, 8])).is_empty()
+  expect find_faults(wye(), plan_with(Set.of([3, 6]), [[2]])) == [:missing_gap(7)]
+  expect find_faults(wye(), plan_with(Set.of([3, 6, 7]), [[2]])).is_empty()
+  expect find_faults(wye(), plan_with(Set.of([3, 6]), [[2, 7, 8]])).is_empty()
 }
 
 test "gaps that aren't needed do no harm" {
-  expect find_faults(oval(), plan_of([0, 5], [])).is_empty()
+  expect find_faults(oval(), plan_with(Set.of([0, 5]), [])).is_empty()
 }
 
 test "a plan passes just if its sections are cut off, and nothing shorts with a train on it" {

@@ -1,9 +1,10 @@
 import ./checking { find_faults }
 import ./generators { random_gaps, random_layout, with_lengths }
-import ./helpers { section_names }
+import ./helpers { plan_with, section_names }
 import ./layout { PieceId }
 import ./models {
-  bridges_by_model, distances_by_model, is_safe_by_model, label_blocks, needs_every_section,
+  bridges_by_model, is_safe_by_model, is_short_by_model, label_blocks, needs_every_section,
+  passes_by_model, subset,
 }
 import ./reading { read_layout, read_plan }
 import ./samples { balloon, oval, wye }
@@ -103,36 +104,17 @@ fn blocks_by_model(layout: Layout, gaps: Set<JointId>) -> List<List<PieceId>> {
 
 // Tries every choice of blocks, starting with those that keep the busiest on the main track.
 fn best_passing_choice(layout: Layout, gaps: Set<JointId>) -> Plan? {
-  blocks = blocks_by_model(layout, gaps)
-  distances = distances_by_model(layout)
-  for choice in 0..1 << blocks.size {
-    var plan = Plan { gaps }
-    for at, block in blocks {
-      if ((choice >> (blocks.size - 1 - at)) & 1) == 0 { continue }
-      for piece in block { plan.section_of[piece] = at }
-    }
-
-    if is_safe_by_model(layout, plan) and bridges_by_model(layout, distances, plan).is_empty() {
-      return plan
-    }
+  busiest_last = blocks_by_model(layout, gaps).reversed()
+  for bits in 0..1 << busiest_last.size {
+    plan = plan_with(gaps, subset(busiest_last, bits))
+    if passes_by_model(layout, plan) { return plan }
   }
 
   none
 }
 
-fn switching(gaps: Set<JointId>, blocks: [List<PieceId>]) -> Plan {
-  var plan = Plan { gaps }
-  for at, block in blocks {
-    for piece in block { plan.section_of[piece] = at }
-  }
-
-  plan
-}
-
 fn short_blocks(layout: Layout, gaps: Set<JointId>) -> List<List<PieceId>> {
-  distances = distances_by_model(layout)
-  blocks_by_model(layout, gaps)
-    .filter(block => not bridges_by_model(layout, distances, switching(gaps, [block])).is_empty())
+  blocks_by_model(layout, gaps).filter(block => is_short_by_model(layout, block))
 }
 
 // Switches every block, and returns each short one in turn to the main track if that's safe.
@@ -140,11 +122,10 @@ fn blamed_by_model(layout: Layout, gaps: Set<JointId>) -> List<Fault> {
   var switched = blocks_by_model(layout, gaps)
   for block in short_blocks(layout, gaps) {
     rest = switched.filter(other => other != block)
-    if is_safe_by_model(layout, switching(gaps, rest)) { switched = rest }
+    if is_safe_by_model(layout, plan_with(gaps, rest)) { switched = rest }
   }
 
-  bridges_by_model(layout, distances_by_model(layout), switching(gaps, switched))
-    .map(bridge => Fault.too_short(bridge))
+  bridges_by_model(layout, plan_with(gaps, switched)).map(bridge => Fault.too_short(bridge))
 }
 
 test "with a train, gaps get the best choice that passes, or else the slow model's blame" {
@@ -185,7 +166,7 @@ test "no block is blamed if switching the blocks that fit would make it needless
 
     for block in blamed {
       others = blamed.filter(other => other != block)
-      expect not is_safe_by_model(layout, switching(gaps, fitting + others))
+      expect not is_safe_by_model(layout, plan_with(gaps, fitting + others))
     }
 
     blamed_count += blamed.size

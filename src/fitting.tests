@@ -1,6 +1,6 @@
 import random
 import ./generators { random_layout, with_lengths }
-import ./models { bridges_by_model, distances_by_model }
+import ./models { bridges_by_model }
 import ./reading { read_layout, read_plan }
 
 // Each bridge in a ring of five pieces of track, a to e, whose lengths are all 10.
@@ -50,7 +50,7 @@ test "the bridges are those of the slow model" {
     }
 
     bridges = find_bridges(layout, plan)
-    expect bridges == bridges_by_model(layout, distances_by_model(layout), plan)
+    expect bridges == bridges_by_model(layout, plan)
     bridge_count += bridges.size
     fitting_count += plan.sections(layout).size - bridges.size
   }

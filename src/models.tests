@@ -1,7 +1,7 @@
 // Slow models of the current in the rails, and of a train on them. They repeat what the program
 // does on purpose: if they shared its code, one slip would change both.
 import ./fitting { Bridge }
-import ./helpers { plan_with }
+import ./helpers { isolating }
 import ./layout { End, JointId, Kind, Layout, PieceId, Rail }
 import ./plan { Plan }
 
@@ -98,8 +98,9 @@ pub fn distances_by_model(layout: Layout) -> List<List<Int?>> {
 }
 
 // Tries every two gaps of every section.
-pub fn bridges_by_model(layout: Layout, distances: [List<Int?>], plan: Plan) -> List<Bridge> {
+pub fn bridges_by_model(layout: Layout, plan: Plan) -> List<Bridge> {
   train = layout.train else return []
+  distances = distances_by_model(layout)
   var bridges = List<Bridge>()
   for section in Set.of(plan.section_of.values()) {
     var gaps = List<(JointId, End)>(), pairs = List<Bridge>()
@@ -127,21 +128,53 @@ pub fn bridges_by_model(layout: Layout, distances: [List<Int?>], plan: Plan) -> 
 
 fn place(end: End) -> Int { 10 * end.piece + end.number }
 
+pub fn fits_by_model(layout: Layout, plan: Plan) -> Bool {
+  bridges_by_model(layout, plan).is_empty()
+}
+
+pub fn is_short_by_model(layout: Layout, section: [PieceId]) -> Bool {
+  not fits_by_model(layout, isolating(layout, [section]))
+}
+
+pub fn passes_by_model(layout: Layout, plan: Plan) -> Bool {
+  is_safe_by_model(layout, plan) and fits_by_model(layout, plan)
+}
+
+// The items whose bits are set, where the lowest bit stands for the first item.
+pub fn subset<T: Copy>(items: [T], bits: Int) -> List<T> {
+  var chosen = List<T>()
+  for at, item in items {
+    if ((bits >> at) & 1) == 1 { chosen.push(item) }
+  }
+
+  chosen
+}
+
 // Tries every set of pieces, whether they touch or not.
 pub fn fitting_two_gap_sections(layout: Layout) -> List<List<PieceId>> {
   pieces = List<PieceId>.filled_by(layout.pieces.size, piece => piece)
-  distances = distances_by_model(layout)
-  List
-    .filled_by(1 << pieces.size, bits => pieces.filter(piece => ((bits >> piece) & 1) == 1))
-    .filter(section => {
-      plan = plan_with(layout, [section])
-      plan.gaps.size == 2 and bridges_by_model(layout, distances, plan).is_empty()
-    })
+  List.filled_by(1 << pieces.size, bits => subset(pieces, bits)).filter(section => {
+    plan = isolating(layout, [section])
+    plan.gaps.size == 2 and fits_by_model(layout, plan)
+  })
 }
 
 pub fn turnouts_in(layout: Layout, pieces: [PieceId]) -> Int {
   pieces.count(piece => layout.pieces[piece].kind.end_count > 2)
     + layout.open_ends().count(end => pieces.has(end.piece))
+}
+
+// Those of the options that could take the section's place, with the plan's others as they are.
+pub fn stand_ins(
+  layout: Layout,
+  plan: Plan,
+  section: [PieceId],
+  options: [List<PieceId>],
+) -> List<List<PieceId>> {
+  others = plan.sections(layout).filter(other => other != section)
+  options.filter(option => {
+    not overlaps(others, option) and is_safe_by_model(layout, isolating(layout, others + [option]))
+  })
 }
 
 pub fn overlaps(sections: [List<PieceId>], pieces: [PieceId]) -> Bool {

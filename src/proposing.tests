@@ -1,11 +1,11 @@
 import random
 import ./choosing { choose_sections }
 import ./generators { add_run, random_layout, with_lengths }
-import ./helpers { plan_with, section_names }
+import ./helpers { isolating, section_names }
 import ./layout { End }
 import ./models {
-  bridges_by_model, distances_by_model, fitting_two_gap_sections, is_safe_by_model,
-  needs_every_section, overlaps, shorts, turnouts_in,
+  bridges_by_model, fitting_two_gap_sections, is_safe_by_model, is_short_by_model,
+  needs_every_section, passes_by_model, shorts, stand_ins, turnouts_in,
 }
 import ./reading { read_layout }
 import ./samples { balloon, dogbone, oval, staging, wye }
@@ -158,39 +158,21 @@ test "with a train, the usual plan stands if it fits, and no other is given unle
       continue
     }
 
-    distances = distances_by_model(layout)
-    bridges = bridges_by_model(layout, distances, usual)
+    bridges = bridges_by_model(layout, usual)
     plan = propose(layout) catch TooShort(error) {
       expect not bridges.is_empty() and not error.bridges.is_empty()
-      expect error.bridges == bridges_by_model(layout, distances, error.plan)
+      expect error.bridges == bridges_by_model(layout, error.plan)
       expect plan_stretches(layout, usual.gaps) is none
       too_short_count += 1
       continue
     }
 
-    expect is_safe_by_model(layout, plan) and bridges_by_model(layout, distances, plan).is_empty()
+    expect passes_by_model(layout, plan)
     expect (plan == usual) == bridges.is_empty()
     if plan != usual { changed_count += 1 } else if plan != Plan {} { kept_count += 1 }
   }
 
   expect kept_count > 100 and changed_count > 50 and too_short_count > 500
-}
-
-fn is_short(layout: Layout, section: [PieceId]) -> Bool {
-  not bridges_by_model(layout, distances_by_model(layout), plan_with(layout, [section])).is_empty()
-}
-
-// Those of the options that could take the section's place, with the plan's others as they are.
-fn stand_ins(
-  layout: Layout,
-  plan: Plan,
-  section: [PieceId],
-  options: [List<PieceId>],
-) -> List<List<PieceId>> {
-  others = plan.sections(layout).filter(other => other != section)
-  options.filter(option => {
-    not overlaps(others, option) and is_safe_by_model(layout, plan_with(layout, others + [option]))
-  })
 }
 
 test "a section stays too short only if no two-gap section that fits could take its place" {
@@ -199,7 +181,7 @@ test "a section stays too short only if no two-gap section that fits could take 
     unmeasured = random_layout(seed, 10)
     layout = with_lengths(unmeasured, seed)
     usual = propose(unmeasured) catch _incurable { continue }
-    were_short = usual.sections(layout).filter(section => is_short(layout, section))
+    were_short = usual.sections(layout).filter(section => is_short_by_model(layout, section))
     if were_short.is_empty() or plan_stretches(layout, usual.gaps) is not none { continue }
 
     options = fitting_two_gap_sections(layout)
@@ -211,10 +193,10 @@ test "a section stays too short only if no two-gap section that fits could take 
     }
 
     sections = plan.sections(layout)
-    expect plan.gaps == plan_with(layout, sections).gaps
+    expect plan.gaps == isolating(layout, sections).gaps
     expect is_safe_by_model(layout, plan) and needs_every_section(layout, plan)
 
-    still_short = sections.filter(section => is_short(layout, section))
+    still_short = sections.filter(section => is_short_by_model(layout, section))
     for section in still_short { expect stand_ins(layout, plan, section, options).is_empty() }
 
     // Each new section took the place of a short one, and has as few turnouts as it could.

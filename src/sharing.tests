@@ -2,7 +2,7 @@ import random
 import ./generators { random_layout, random_layout_of, with_lengths }
 import ./helpers { section_names }
 import ./layout { End, Kind, PieceId }
-import ./models { bridges_by_model, distances_by_model, is_safe_by_model }
+import ./models { passes_by_model }
 import ./proposing { Incurable, TooShort }
 import ./reading { read_layout }
 import ./samples { balloon, dogbone, dumbbell_text, dumbbell_with_train, oval }
@@ -43,12 +43,6 @@ test "if two sections can't share, each of the others joins the first that it ca
   far_loop = "turnout fork\ntrack loop\njoin fork.2 loop.1 A-A\njoin loop.2 fork.3 A-B\n"
   layout = read_layout("{dumbbell_with_train(100, 150)}{far_loop}length 200 fork loop")
   expect switched(layout) == ["w1 w2 loop", "e1 e2"]
-}
-
-fn passes_by_model(layout: Layout, plan: Plan) -> Bool {
-  is_safe_by_model(layout, plan)
-    and (layout.train is none
-      or bridges_by_model(layout, distances_by_model(layout), plan).is_empty())
 }
 
 // The plan with all of these pieces in one new section.

@@ -1,7 +1,8 @@
 import ./generators { random_layout, with_lengths }
-import ./helpers { plan_with, section_names }
+import ./helpers { isolating, section_names }
 import ./models {
-  fitting_two_gap_sections, is_safe_by_model, needs_every_section, overlaps, shorts, turnouts_in,
+  fitting_two_gap_sections, is_safe_by_model, needs_every_section, overlaps, shorts, stand_ins,
+  turnouts_in,
 }
 import ./reading { read_layout }
 
@@ -49,13 +50,13 @@ test "if one section would do, the plan has just one, with as few turnouts as ca
   var found_count = 0
   for layout in trial_layouts() {
     enough = fitting_two_gap_sections(layout)
-      .filter(section => is_safe_by_model(layout, plan_with(layout, [section])))
+      .filter(section => is_safe_by_model(layout, isolating(layout, [section])))
     fewest = enough.map(section => turnouts_in(layout, section)).min() else continue
     plan = try plan_stretches(layout, Set())
     expect plan.sections(layout) is [section]
       and enough.has(section)
       and turnouts_in(layout, section) == fewest
-      and plan.gaps == plan_with(layout, [section]).gaps
+      and plan.gaps == isolating(layout, [section]).gaps
     found_count += 1
   }
 
@@ -64,7 +65,7 @@ test "if one section would do, the plan has just one, with as few turnouts as ca
 
 // Tries every way to add some of the options to the sections that are chosen so far.
 fn can_be_cured(layout: Layout, chosen: [List<PieceId>], options: [List<PieceId>]) -> Bool {
-  if is_safe_by_model(layout, plan_with(layout, chosen)) { return true }
+  if is_safe_by_model(layout, isolating(layout, chosen)) { return true }
   for at, option in options {
     if not overlaps(chosen, option) and can_be_cured(layout, chosen + [option], options[at + 1..]) {
       return true
@@ -86,17 +87,12 @@ test "there's a plan just if two-gap sections would do, and none of its sections
     }
 
     sections = plan.sections(layout)
-    expect plan.gaps == plan_with(layout, sections).gaps
+    expect plan.gaps == isolating(layout, sections).gaps
     expect is_safe_by_model(layout, plan) and needs_every_section(layout, plan)
     for section in sections {
       expect options.has(section)
-
-      others = sections.filter(other => other != section)
-      for option in options {
-        if turnouts_in(layout, option) < turnouts_in(layout, section) {
-          expect overlaps(others, option)
-            or not is_safe_by_model(layout, plan_with(layout, others + [option]))
-        }
+      for rival in stand_ins(layout, plan, section, options) {
+        expect turnouts_in(layout, rival) >= turnouts_in(layout, section)
       }
     }
 

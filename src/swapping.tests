@@ -1,4 +1,4 @@
-import ./helpers { plan_with, section_names }
+import ./helpers { isolating, section_names }
 import ./reading { read_layout }
 
 // The sections that are left after the swaps, if each of these pieces begins as one.
@@ -6,7 +6,7 @@ fn swapped(text: Str, names: Str) -> List<Text> {
   layout = read_layout(text)
   sections =
     names.words().map(name => List.filled(1, layout.find_piece(name) else panic("no piece")))
-  first = plan_with(layout, sections)
+  first = isolating(layout, sections)
   if not find_wiring_faults(layout, first).is_empty() { panic("the first plan isn't safe") }
   section_names(layout, swap_short_sections(layout, first))
 }
