@@ -1,6 +1,7 @@
 #!/bin/sh
 # Runs the commands on layouts of 20,000 pieces or more, which is far more than any basement holds.
 set -eu
+. "$(dirname "$0")/helpers.sh"
 
 # A main line with a branch to a balloon loop at each turnout.
 awk 'BEGIN {
@@ -51,16 +52,9 @@ awk 'BEGIN {
   }
 }' > ladder
 
-expect_count() {
-  count=$(grep -c "$2" "$1" || true)
-  [ "$count" = "$3" ] || { echo "expected $3 lines with '$2' in $1, but got $count"; exit 1; }
-}
-
 try_layout() {
-  code=0
-  "$PROGRAM" conflicts "$1" > "$1.conflicts" || code=$?
-  [ "$code" = 1 ]
-  expect_count "$1.conflicts" '^Conflict' "$2"
+  expect_exit 1 "$PROGRAM" conflicts "$1"
+  expect_count out '^Conflict' "$2"
 
   "$PROGRAM" propose "$1" > "$1.plan"
   expect_count "$1.plan" '^section' "$2"
@@ -75,5 +69,5 @@ try_layout() {
 try_layout balloons 7000
 try_layout dogbone 2
 
-timeout 15 "$PROGRAM" propose ladder > ladder.plan || { echo "the ladder took too long"; exit 1; }
-expect_count ladder.plan '^section' 6000
+expect_exit 0 timeout 15 "$PROGRAM" propose ladder
+expect_count out '^section' 6000

@@ -1,6 +1,7 @@
 #!/bin/sh
 # Uses the library as its users do, from a project of their own. It runs in an empty folder.
 set -eu
+. "$(dirname "$0")/helpers.sh"
 
 library=$(dirname "$0")/..
 stet new . tool empty
@@ -10,7 +11,7 @@ stet add "$library" rail/polarity
 expect_output() {
   cat > src/main.stet
   output=$(stet run src/main.stet)
-  [ "$output" = "$1" ] || { echo "expected '$1', but got '$output'"; exit 1; }
+  [ "$output" = "$1" ] || fail "expected '$1', but got '$output'"
 }
 
 # The example in README.md, as it's written there.

@@ -1,6 +1,9 @@
 #!/bin/sh
 # With a train or with --share, each command has ten seconds for a layout of 1,000 pieces.
 set -eu
+. "$(dirname "$0")/helpers.sh"
+
+in_time() { timeout 10 "$PROGRAM" "$@"; }
 
 # One reversing ring, where any two joints could be the gaps. Only halving it leaves room for the
 # train both inside the section and outside.
@@ -42,34 +45,19 @@ awk 'BEGIN {
   print "train 1000000"
 }' > wyes
 
-# Runs the program, saves what it prints in the file out, and checks its exit code.
-expect_exit() {
-  expected_code=$1
-  shift
-  code=0
-  timeout 10 "$PROGRAM" "$@" > out || code=$?
-  [ "$code" != 124 ] || { echo "$*: took too long"; exit 1; }
-  [ "$code" = "$expected_code" ] || { echo "$*: expected $expected_code, but got $code"; exit 1; }
-}
-
-expect_count() {
-  count=$(grep -c "$1" out || true)
-  [ "$count" = "$2" ] || { echo "expected $2 lines with '$1', but got $count"; exit 1; }
-}
-
 # The proposal has this many sections of this many pieces, and passes with or without them named.
 try_layout() {
-  expect_exit 0 propose "$1"
-  expect_count '^section' "$2"
-  expect_count '^gap' $((2 * $2))
+  expect_exit 0 in_time propose "$1"
+  expect_count out '^section' "$2"
+  expect_count out '^gap' $((2 * $2))
   sizes=$(awk '/^section/ { print NF - 1 }' out | sort -u)
-  [ "$sizes" = "$3" ] || { echo "$1: expected sections of $3 pieces, but got $sizes"; exit 1; }
+  [ "$sizes" = "$3" ] || fail "$1: expected sections of $3 pieces, but got $sizes"
 
   mv out plan
   grep '^gap' plan > gaps
   for file in plan gaps; do
-    expect_exit 0 check "$1" "$file"
-    expect_count '^Switch' "$2"
+    expect_exit 0 in_time check "$1" "$file"
+    expect_count out '^Switch' "$2"
   done
 }
 
@@ -78,8 +66,8 @@ try_layout slips 1 300
 try_layout wyes 200 3
 
 sed 's/^train .*/train 500000/' ring > tight
-expect_exit 1 propose tight
-expect_count '^# Too short' 1
+expect_exit 1 in_time propose tight
+expect_count out '^# Too short' 1
 
 # A loop without room makes the search give up, so the other sections are swapped one at a time.
 try_swapping() {
@@ -90,10 +78,10 @@ length 10 fork loop
 join fork.2 loop.1 A-A
 join loop.2 fork.3 A-B
 END
-  expect_exit 1 propose cramped
-  expect_count '^# Too short' 1
-  expect_count '^section' $(($2 + 1))
-  expect_count '^gap' $((2 * $2 + 2))
+  expect_exit 1 in_time propose cramped
+  expect_count out '^# Too short' 1
+  expect_count out '^section' $(($2 + 1))
+  expect_count out '^gap' $((2 * $2 + 2))
 }
 
 try_swapping ring 1
@@ -103,18 +91,18 @@ try_swapping wyes 200
 # Every other slip is in one section, which has a gap at every joint.
 awk '/^join/ { print "gap", $2 } /^slip s[0-9]*[02468]$/ { names = names " " $2 }
   END { print "section" names }' slips > plan
-expect_exit 1 check slips plan
-expect_count '^Too short: a train of 1000000 bridges s0.3 and s2.1, which are 20 apart.$' 1
+expect_exit 1 in_time check slips plan
+expect_count out '^Too short: a train of 1000000 bridges s0.3 and s2.1, which are 20 apart.$' 1
 
 # With --share, the proposal has this many switches and the same gaps, and it passes.
 try_sharing() {
-  expect_exit 0 propose "$1"
+  expect_exit 0 in_time propose "$1"
   grep '^gap' out | sort > gaps
-  expect_exit 0 propose --share "$1"
-  expect_count '^section' "$2"
+  expect_exit 0 in_time propose --share "$1"
+  expect_count out '^section' "$2"
   grep '^gap' out | sort | diff gaps -
   mv out plan
-  expect_exit 0 check "$1" plan
+  expect_exit 0 in_time check "$1" plan
 }
 
 # Along the line of wyes, this train reaches a gap of every other one. A short one reaches none, and
