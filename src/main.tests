@@ -3,8 +3,8 @@ import server/scenarios { CommandResult, run_command, start_command, write_file 
 import ./generators { random_gaps, random_layout, with_lengths }
 import ./helpers { no_train }
 import ./samples {
-  balloon_text, balloon_with_train, dumbbell_text, dumbbell_with_train, oval_text, siding_text,
-  wye_text,
+  balloon_text, balloon_with_train, dumbbell_text, dumbbell_track, dumbbell_with_train, oval_text,
+  siding_text, wye_text,
 }
 
 // Two balloon loops, each with a fork whose first end is open.
@@ -18,12 +18,36 @@ const twins_text: Str = """
   """
 const twins_open_ends: Str = "Nothing is joined to east.1, west.1.\n"
 
+const twins_plan: Str = """
+  section sunrise
+  gap sunrise.1  # where it meets east.2
+  gap sunrise.2  # where it meets east.3
+
+  section sunset
+  gap sunset.1  # where it meets west.2
+  gap sunset.2  # where it meets west.3
+
+  """
+
+const balloon_plan: Str = """
+  section north bend south
+  gap north.1  # where it meets fork.2
+  gap south.2  # where it meets fork.3
+
+  """
+
+// Neither loop has room for the train.
+fn tight_twins() -> Text {
+  "{twins_text}\nlength 5 east west sunrise\nlength 7 sunset\ntrain 8"
+}
+
 fn with_tool(scene: fn()) {
   files = [("oval", oval_text), ("balloon", balloon_text), ("wye", wye_text), ("twins", twins_text)]
   scenarios.run(main, autostart: false, files: files.map(x => (x.0, x.1.bytes)), scene)
 }
 
-fn unsafe(stdout: Str) -> CommandResult { CommandResult { exit_code: 1, stdout } }
+// An answer that shows a conflict, an unsafe plan or a section that's too short.
+fn problem_found(stdout: Str) -> CommandResult { CommandResult { exit_code: 1, stdout } }
 
 fn refused(message: Str) -> CommandResult {
   CommandResult { exit_code: 2, stderr: "polarity: {message}\n" }
@@ -33,7 +57,7 @@ test "conflicts lists each reversing path, and the ends that are open" with scen
   with_tool(() => {
     expect run_command("conflicts oval") == CommandResult { stdout: "No conflicts.\n" }
     expect run_command("conflicts balloon")
-      == CommandResult { exit_code: 1, stdout: "Conflict: fork > north > bend > south > fork\n" }
+      == problem_found("Conflict: fork > north > bend > south > fork\n")
     expect run_command("conflicts -", input: "track a")
       == CommandResult { stdout: "No conflicts.\nNothing is joined to a.1, a.2.\n" }
   })
@@ -42,10 +66,8 @@ test "conflicts lists each reversing path, and the ends that are open" with scen
 test "propose prints a plan that check passes" with scenarios {
   with_tool(() => {
     expect run_command("propose oval") == CommandResult { stdout: "# No conflicts, so no gaps.\n" }
-    expect run_command("propose balloon") == CommandResult {
-      stdout: "section north bend south\ngap north.1  # where it meets fork.2\n"
-        + "gap south.2  # where it meets fork.3\n\n# {no_train}",
-    }
+    expect run_command("propose balloon")
+      == CommandResult { stdout: "{balloon_plan}\n# {no_train}" }
 
     for layout in ["oval", "balloon", "wye"] {
       plan = run_command("propose {layout}").stdout
@@ -72,11 +94,11 @@ test "check passes a safe plan, and says what's wrong with any other" with scena
       }
 
     expect run_command("check balloon -", input: "gap fork.2\nsection north bend south")
-      == unsafe("Missing gap: a section ends where south.2 meets fork.3\n")
+      == problem_found("Missing gap: a section ends where south.2 meets fork.3\n")
     expect run_command("check balloon -", input: "gap fork.2")
-      == unsafe("Never enters and leaves a section: fork | north > bend > south > fork\n")
+      == problem_found("Never enters and leaves a section: fork | north > bend > south > fork\n")
     expect run_command("check balloon -", input: "gap fork.1")
-      == unsafe("Short, with no gap on it: fork > north > bend > south > fork\n")
+      == problem_found("Short, with no gap on it: fork > north > bend > south > fork\n")
   })
 }
 
@@ -86,29 +108,17 @@ test "check chooses the sections if the plan names none" with scenarios {
     expect run_command("check balloon -", input: "gap bend.1 bend.2")
       == CommandResult { stdout: "The plan is safe.\nSwitch the polarity of: bend\n{no_train}" }
     expect run_command("check balloon -", input: "gap bend.1 bend.2 stem.1\nsection stop")
-      == unsafe("Never enters and leaves a section: fork > north | bend | south > fork\n")
+      == problem_found("Never enters and leaves a section: fork > north | bend | south > fork\n")
   })
 }
 
 test "every answer has all of its conflicts, sections or faults, and the open ends" with scenarios {
   with_tool(() => {
-    expect run_command("conflicts twins") == unsafe(
+    expect run_command("conflicts twins") == problem_found(
       "Conflict: east > sunrise > east\nConflict: west > sunset > west\n{twins_open_ends}"
     )
-    expect run_command("propose twins") == CommandResult {
-      stdout: """
-        section sunrise
-        gap sunrise.1  # where it meets east.2
-        gap sunrise.2  # where it meets east.3
-
-        section sunset
-        gap sunset.1  # where it meets west.2
-        gap sunset.2  # where it meets west.3
-
-        # {no_train}# {twins_open_ends}
-        """,
-    }
-
+    expect run_command("propose twins")
+      == CommandResult { stdout: "{twins_plan}\n# {no_train}# {twins_open_ends}" }
     expect run_command("propose -", input: "buffer b")
       == CommandResult { stdout: "# No conflicts, so no gaps.\n\n# Nothing is joined to b.1.\n" }
     expect run_command("check twins -", input: "gap east.2 east.3 west.2 west.3") == CommandResult {
@@ -120,7 +130,7 @@ test "every answer has all of its conflicts, sections or faults, and the open en
         """,
     }
 
-    expect run_command("check twins -", input: "section sunrise") == unsafe("""
+    expect run_command("check twins -", input: "section sunrise") == problem_found("""
       Missing gap: a section ends where east.2 meets sunrise.1
       Missing gap: a section ends where sunrise.2 meets east.3
       Short, with no gap on it: west > sunset > west
@@ -132,9 +142,10 @@ test "every answer has all of its conflicts, sections or faults, and the open en
 test "check doesn't blame a loop that's properly gapped for one that isn't" with scenarios {
   with_tool(() => {
     expect run_command("check twins -", input: "gap east.2 east.3")
-      == unsafe("Short, with no gap on it: west > sunset > west\n{twins_open_ends}")
-    expect run_command("check twins -", input: "gap east.2 west.2 west.3")
-      == unsafe("Never enters and leaves a section: east | sunrise > east\n{twins_open_ends}")
+      == problem_found("Short, with no gap on it: west > sunset > west\n{twins_open_ends}")
+    expect run_command("check twins -", input: "gap east.2 west.2 west.3") == problem_found(
+      "Never enters and leaves a section: east | sunrise > east\n{twins_open_ends}"
+    )
   })
 }
 
@@ -144,25 +155,28 @@ test "check names the closest two gaps of a section that's too short" with scena
     write_file("short", balloon_with_train(89))
     write_file("siding", siding_text)
     plan = "section north bend south\ngap fork.2 fork.3\n"
-    expect run_command("check long -", input: plan)
-      == unsafe("Too short: a train of 90 bridges north.1 and south.2, which are 90 apart.\n")
+    expect run_command("check long -", input: plan) == problem_found(
+      "Too short: a train of 90 bridges north.1 and south.2, which are 90 apart.\n"
+    )
     expect run_command("check short -", input: plan)
       == CommandResult { stdout: "The plan is safe.\nSwitch the polarity of: north bend south\n" }
 
     both_ends = "section lead1 in near far out lead2 east\ngap lead1.1 lead2.2 east.1 east.2\n"
-    expect run_command("check siding -", input: both_ends)
-      == unsafe("Too short: a train of 150 bridges lead1.1 and east.2, which are 20 apart.\n")
+    expect run_command("check siding -", input: both_ends) == problem_found(
+      "Too short: a train of 150 bridges lead1.1 and east.2, which are 20 apart.\n"
+    )
   })
 }
 
 test "check lists every section that's too short, but only if the plan is safe" with scenarios {
   with_tool(() => {
-    write_file("tight", "{twins_text}\nlength 5 east west sunrise\nlength 7 sunset\ntrain 8")
-    expect run_command("check tight -", input: "gap east.2 east.3 west.2 west.3") == unsafe("""
-      Too short: a train of 8 bridges sunrise.1 and sunrise.2, which are 5 apart.
-      Too short: a train of 8 bridges sunset.1 and sunset.2, which are 7 apart.
-      {twins_open_ends}
-      """)
+    write_file("tight", tight_twins())
+    expect run_command("check tight -", input: "gap east.2 east.3 west.2 west.3")
+      == problem_found("""
+        Too short: a train of 8 bridges sunrise.1 and sunrise.2, which are 5 apart.
+        Too short: a train of 8 bridges sunset.1 and sunset.2, which are 7 apart.
+        {twins_open_ends}
+        """)
 
     for plan in ["gap east.2 east.3", "section sunrise", "section sunrise\ngap east.2 east.3"] {
       expect run_command("check tight -", input: plan) == run_command("check twins -", input: plan)
@@ -180,8 +194,9 @@ test "check keeps a block that's too short on the main track, if another will do
       == CommandResult { stdout: "The plan is safe.\nSwitch the polarity of: bend south\n" }
     expect run_command("check medium -", input: gaps)
       == CommandResult { stdout: "The plan is safe.\nSwitch the polarity of: stop stem fork\n" }
-    expect run_command("check long -", input: gaps)
-      == unsafe("Too short: a train of 90 bridges north.1 and north.2, which are 30 apart.\n")
+    expect run_command("check long -", input: gaps) == problem_found(
+      "Too short: a train of 90 bridges north.1 and north.2, which are 30 apart.\n"
+    )
   })
 }
 
@@ -200,34 +215,35 @@ test "with gaps alone, check blames only the loop that lacks room" with scenario
       join c.2     east.3  A-B
       length 20 west east
       length 400 main
-      length 80 tight
       length 200 a b
       length 30 c
       train 100
       """
     write_file("gaps", "gap tight.1 tight.2 a.1 c.1 c.2")
-    expect run_command("check - gaps", input: layout)
-      == unsafe("Too short: a train of 100 bridges tight.1 and tight.2, which are 80 apart.\n")
-    expect run_command("check - gaps", input: layout.replace("80 tight", "180 tight"))
-      == CommandResult {
-        stdout: "The plan is safe.\nSwitch the polarity of: tight\nSwitch the polarity of: a b\n",
-      }
+    expect run_command("check - gaps", input: "{layout}\nlength 80 tight") == problem_found(
+      "Too short: a train of 100 bridges tight.1 and tight.2, which are 80 apart.\n"
+    )
+    expect run_command("check - gaps", input: "{layout}\nlength 180 tight") == CommandResult {
+      stdout: "The plan is safe.\nSwitch the polarity of: tight\nSwitch the polarity of: a b\n",
+    }
   })
 }
 
 test "propose keeps a plan that fits, and warns of one that's too short" with scenarios {
   with_tool(() => {
-    plan = run_command("propose balloon").stdout.replace("\n# {no_train}", "")
-    warning = "# Too short: a train of 100 bridges north.1 and south.2, which are 90 apart.\n"
-    expect run_command("propose -", input: balloon_with_train(89)) == CommandResult { stdout: plan }
-    expect run_command("propose -", input: balloon_with_train(100)) == unsafe("{warning}\n{plan}")
+    expect run_command("propose -", input: balloon_with_train(89))
+      == CommandResult { stdout: balloon_plan }
+    expect run_command("propose -", input: balloon_with_train(100)) == problem_found("""
+      # Too short: a train of 100 bridges north.1 and south.2, which are 90 apart.
 
-    tight = "{twins_text}\nlength 5 east west sunrise\nlength 7 sunset\ntrain 8"
-    expect run_command("propose -", input: tight) == unsafe("""
+      {balloon_plan}
+      """)
+    expect run_command("propose -", input: tight_twins()) == problem_found("""
       # Too short: a train of 8 bridges sunrise.1 and sunrise.2, which are 5 apart.
       # Too short: a train of 8 bridges sunset.1 and sunset.2, which are 7 apart.
 
-      {run_command("propose twins").stdout.replace("# {no_train}", "")}
+      {twins_plan}
+      # {twins_open_ends}
       """)
   })
 }
@@ -337,7 +353,7 @@ test "a loop without room doesn't stop propose from lengthening another's sectio
       length 400 main
       length 80 tight
       """
-    expect run_command(each("propose -", "propose --share -"), input: layout) == unsafe("""
+    expect run_command(each("propose -", "propose --share -"), input: layout) == problem_found("""
       # Too short: a train of 100 bridges tight.1 and tight.2, which are 80 apart.
 
       section spur e1 e2 stub stop
@@ -399,7 +415,7 @@ const dumbbell_plan: Str = """
 
 test "with --share, the sections are printed as one, which check passes" with scenarios {
   with_tool(() => {
-    write_file("dumbbell", dumbbell_text)
+    write_file("dumbbell", dumbbell_track())
     expect run_command("propose dumbbell")
       == CommandResult { stdout: "{dumbbell_plan}\n# {no_train}" }
 
@@ -423,10 +439,9 @@ test "with --share, the sections are printed as one, which check passes" with sc
 }
 
 const readme_text: Str = embed "../README.md"
-const shared_example_text: Str = embed "../layouts/dumbbell.txt"
 
 test "README.md's example of --share has a train, and prints what's shown there" {
-  layout = reading.read_layout(shared_example_text)
+  layout = reading.read_layout(dumbbell_text)
   shown = propose_plan(layout, true).text.lines().map(line => "    {line}\n").join("")
   expect layout.train is not none
   expect readme_text.contains("propose --share layouts/dumbbell.txt\n{shown}\n")
@@ -434,7 +449,8 @@ test "README.md's example of --share has a train, and prints what's shown there"
 
 test "a shared section's pieces and gaps go by the layout's order" with scenarios {
   with_tool(() => {
-    layout = dumbbell_with_train(400, 150).replace("main w1 w2 e1 e2", "e2 w1 main e1 w2")
+    // The two loops' pieces are listed in among each other.
+    layout = dumbbell_text.replace("track main w1 w2 e1 e2", "track e2 w1 main e1 w2")
     expect run_command("propose --share -", input: layout) == CommandResult {
       stdout: """
         section e2 w1 e1 w2
@@ -539,9 +555,13 @@ test "sections whose gaps the train would bridge keep their own switches" with s
 test "--share changes nothing with one section or none, or if propose fails" with scenarios {
   with_tool(() => {
     write_file("loop", "turnout fork\ntrack loop\njoin fork.2 loop.1 A-A\njoin loop.2 fork.3 A-B")
-    write_file("tight", dumbbell_with_train(400, 150).replace("90 w1 w2", "90 w1 w2\nlength 60"))
     write_file("incurable", "turnout t\njoin t.2 t.3 A-B")
     write_file("typo", "track a\njoin a.1 b.1 A-A")
+
+    // The train fits in the west loop, which is 180 long, and not in the east one, which is 120.
+    lengths = "length 25 west east\nlength 400 main\nlength 90 w1 w2\nlength 60 e1 e2\ntrain 150"
+    write_file("tight", "{dumbbell_track()}{lengths}")
+
     cases = [("oval", 0), ("loop", 0), ("tight", 1), ("incurable", 1), ("typo", 2), ("missing", 2)]
     for (file, exit_code) in cases {
       result = run_command("propose --share {file}")
@@ -558,7 +578,7 @@ test "--share changes nothing with one section or none, or if propose fails" wit
       """
 
     warning = "# Too short: a train of 150 bridges e1.1 and e2.2, which are 120 apart.\n"
-    expect run_command("propose --share tight") == unsafe("{warning}\n{dumbbell_plan}")
+    expect run_command("propose --share tight") == problem_found("{warning}\n{dumbbell_plan}")
   })
 }
 
@@ -738,7 +758,8 @@ test "every answer ends by saying what wasn't measured, and says it nowhere else
 
 test "with a train, a piece that has no length is refused" with scenarios {
   with_tool(() => {
-    write_file("partial", balloon_with_train(50).replace("30 north bend south", "30 north south"))
+    lengths = "length 30 north south\nlength 100 stem\nlength 20 fork\ntrain 50\n"
+    write_file("partial", "{balloon_text}{lengths}")
     expect run_command(each("conflicts partial", "propose partial", "check partial -"))
       == refused("partial:15: bend has no length, and with a train it needs one")
   })
@@ -782,7 +803,7 @@ const unjoined_loops_text: Str = """
 
 test "conflicts covers every part of a layout, and names the ends between them" with scenarios {
   with_tool(() => {
-    expect run_command("conflicts -", input: unjoined_loops_text) == unsafe("""
+    expect run_command("conflicts -", input: unjoined_loops_text) == problem_found("""
       Conflict: west > w1 > w2 > west
       Conflict: east > e > east
       Nothing is joined to east.1, main.2.
@@ -794,13 +815,13 @@ test "conflicts covers every part of a layout, and names the ends between them" 
 test "a plan that names one section gets no other, even where it has the gaps" with scenarios {
   with_tool(() => {
     write_file("loops", "{unjoined_loops_text}\njoin main.2 east.1 A-A\n")
-    expect run_command("check loops -", input: "section w1 w2\ngap w1.1\n") == unsafe("""
+    expect run_command("check loops -", input: "section w1 w2\ngap w1.1\n") == problem_found("""
       Missing gap: a section ends where w2.2 meets west.3
       Short, with no gap on it: east > e > east
 
       """)
     expect run_command("check loops -", input: "section w1 w2\ngap w1.1 w2.2 e.1 e.2\n")
-      == unsafe("Never enters and leaves a section: east | e | east\n")
+      == problem_found("Never enters and leaves a section: east | e | east\n")
   })
 }
 
@@ -859,11 +880,12 @@ test "a train bridges a slip's gaps only by the ways that it can drive" with sce
       train 100
       """
     write_file("slip", layout)
-    expect run_command("check slip -", input: "section x\ngap x.1 x.2 x.3 x.4\n") == unsafe("""
-      Too short: a train of 100 bridges x.1 and x.3, which are 30 apart.
-      Nothing is joined to fork.1.
+    expect run_command("check slip -", input: "section x\ngap x.1 x.2 x.3 x.4\n")
+      == problem_found("""
+        Too short: a train of 100 bridges x.1 and x.3, which are 30 apart.
+        Nothing is joined to fork.1.
 
-      """)
+        """)
   })
 }
 

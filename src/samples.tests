@@ -5,6 +5,7 @@ import ./reading { read_layout }
 pub const oval_text: Str = embed "../layouts/oval.txt"
 pub const balloon_text: Str = embed "../layouts/balloon.txt"
 pub const wye_text: Str = embed "../layouts/wye.txt"
+pub const dumbbell_text: Str = embed "../layouts/dumbbell.txt"
 const dogbone_text: Str = embed "../layouts/dogbone.txt"
 const staging_text: Str = embed "../layouts/staging.txt"
 
@@ -37,23 +38,16 @@ pub const siding_text: Str = """
   train 150
   """
 
-// A main line with a balloon loop at each end.
-pub const dumbbell_text: Str = """
-  turnout west east
-  track main w1 w2 e1 e2
-  join west.1 main.1 A-A
-  join main.2 east.1 A-A
-  join west.2 w1.1   A-A
-  join w1.2   w2.1   A-A
-  join w2.2   west.3 A-B
-  join east.2 e1.1   A-A
-  join e1.2   e2.1   A-A
-  join e2.2   east.3 A-B
-  """
+// The dumbbell without its lengths or its train.
+pub fn dumbbell_track() -> Text {
+  lines = dumbbell_text.lines().filter(line => line.words().first() is not some("length" | "train"))
+  "{lines.join("\n")}\n"
+}
 
 // Each loop is 180 long, and the two are 50 further apart than the main line is long.
 pub fn dumbbell_with_train(main: Int, train: Int) -> Text {
-  "{dumbbell_text}\nlength 25 west east\nlength {main} main\nlength 90 w1 w2 e1 e2\ntrain {train}\n"
+  "{dumbbell_track()}length 25 west east\nlength {main} main\nlength 90 w1 w2 e1 e2\n"
+    + "train {train}\n"
 }
 
 pub fn oval() -> Layout { read_layout(oval_text) }

@@ -5,7 +5,7 @@ import ./layout { End, Kind, PieceId }
 import ./models { passes_by_model }
 import ./proposing { Incurable, TooShort }
 import ./reading { read_layout }
-import ./samples { balloon, dogbone, dumbbell_text, dumbbell_with_train, oval }
+import ./samples { balloon, dogbone, dumbbell_track, dumbbell_with_train, oval }
 
 fn switched(layout: Layout) -> List<Text> { section_names(layout, propose_shared(layout)) }
 
@@ -38,7 +38,7 @@ test "two sections that touch don't share, if a reversing path would lie within 
 }
 
 test "if two sections can't share, each of the others joins the first that it can" {
-  expect switched(read_layout("{knot_text}\n{dumbbell_text}")) == ["a w1 w2 e1 e2", "c"]
+  expect switched(read_layout("{knot_text}\n{dumbbell_track()}")) == ["a w1 w2 e1 e2", "c"]
 
   far_loop = "turnout fork\ntrack loop\njoin fork.2 loop.1 A-A\njoin loop.2 fork.3 A-B\n"
   layout = read_layout("{dumbbell_with_train(100, 150)}{far_loop}length 200 fork loop")
