@@ -50,6 +50,34 @@ pub fn dumbbell_with_train(main: Int, train: Int) -> Text {
     + "train {train}\n"
 }
 
+// Two balloon loops, each with a fork whose first end is open.
+pub const twins_text: Str = """
+  turnout east west
+  track sunrise sunset
+  join east.2 sunrise.1 A-A
+  join sunrise.2 east.3 A-B
+  join west.2 sunset.1 A-A
+  join sunset.2 west.3 A-B
+  """
+pub const twins_open_ends: Str = "Nothing is joined to east.1, west.1.\n"
+
+// Neither loop has room for the train.
+pub fn tight_twins() -> Text {
+  "{twins_text}\nlength 5 east west sunrise\nlength 7 sunset\ntrain 8"
+}
+
+// Two balloon loops, and a main line that stops just short of the east one.
+pub const unjoined_loops_text: Str = """
+  turnout west east
+  track main w1 w2 e
+  join west.1 main.1 A-A
+  join west.2 w1.1   A-A
+  join w1.2   w2.1   A-A
+  join w2.2   west.3 A-B
+  join east.2 e.1    A-A
+  join e.2    east.3 B-A
+  """
+
 pub fn oval() -> Layout { read_layout(oval_text) }
 pub fn balloon() -> Layout { read_layout(balloon_text) }
 pub fn wye() -> Layout { read_layout(wye_text) }
