@@ -1,12 +1,9 @@
 import random
 import ./choosing { choose_sections }
 import ./generators { add_run, random_layout, with_lengths }
-import ./helpers { isolating, section_names }
+import ./helpers { section_names }
 import ./layout { End }
-import ./models {
-  bridges_by_model, fitting_two_gap_sections, is_safe_by_model, is_short_by_model,
-  needs_every_section, passes_by_model, shorts, stand_ins, turnouts_in,
-}
+import ./models { bridges_by_model, is_safe_by_model, needs_every_section, passes_by_model, shorts }
 import ./reading { read_layout }
 import ./samples { balloon, dogbone, oval, staging, wye }
 
@@ -173,45 +170,6 @@ test "with a train, the usual plan stands if it fits, and no other is given unle
   }
 
   expect kept_count > 100 and changed_count > 50 and too_short_count > 500
-}
-
-test "a section stays too short only if no two-gap section that fits could take its place" {
-  var unchanged_count = 0, cured_count = 0, partly_cured_count = 0
-  for seed in 0..20_000 {
-    unmeasured = random_layout(seed, 10)
-    layout = with_lengths(unmeasured, seed)
-    usual = propose(unmeasured) catch _incurable { continue }
-    were_short = usual.sections(layout).filter(section => is_short_by_model(layout, section))
-    if were_short.is_empty() or plan_stretches(layout, usual.gaps) is not none { continue }
-
-    options = fitting_two_gap_sections(layout)
-    plan = propose(layout) catch TooShort(error) { error.plan }
-    if were_short.all(section => stand_ins(layout, usual, section, options).is_empty()) {
-      expect plan == usual
-      unchanged_count += 1
-      continue
-    }
-
-    sections = plan.sections(layout)
-    expect plan.gaps == isolating(layout, sections).gaps
-    expect is_safe_by_model(layout, plan) and needs_every_section(layout, plan)
-
-    still_short = sections.filter(section => is_short_by_model(layout, section))
-    for section in still_short { expect stand_ins(layout, plan, section, options).is_empty() }
-
-    // Each new section took the place of a short one, and has as few turnouts as it could.
-    added = sections.filter(section => not usual.sections(layout).has(section))
-    expect added.size + still_short.size <= were_short.size
-    for section in added {
-      rivals = stand_ins(layout, plan, section, options)
-      expect rivals.has(section)
-      expect rivals.map(rival => turnouts_in(layout, rival)).min() == turnouts_in(layout, section)
-    }
-
-    if still_short.is_empty() { cured_count += 1 } else { partly_cured_count += 1 }
-  }
-
-  expect unchanged_count > 1000 and cured_count > 10 and partly_cured_count > 100
 }
 
 test "a short loop elsewhere doesn't move a dogbone's sections from its ends to its crossovers" {

@@ -1,5 +1,12 @@
+import ./generators { random_layout, with_lengths }
 import ./helpers { isolating, section_names }
+import ./models {
+  fitting_two_gap_sections, is_safe_by_model, is_short_by_model, needs_every_section, stand_ins,
+  turnouts_in,
+}
+import ./proposing { TooShort, propose }
 import ./reading { read_layout }
+import ./stretches { plan_stretches }
 
 // The sections that are left after the swaps, if each of these pieces begins as one.
 fn swapped(text: Str, names: Str) -> List<Text> {
@@ -84,4 +91,43 @@ test "a section that couldn't be swapped gets another try after a later swap" {
     train 3
     """
   expect swapped(layout, "b c h i") == ["a", "i", "b", "f"]
+}
+
+test "a section stays too short only if no two-gap section that fits could take its place" {
+  var unchanged_count = 0, cured_count = 0, partly_cured_count = 0
+  for seed in 0..20_000 {
+    unmeasured = random_layout(seed, 10)
+    layout = with_lengths(unmeasured, seed)
+    usual = propose(unmeasured) catch _incurable { continue }
+    were_short = usual.sections(layout).filter(section => is_short_by_model(layout, section))
+    if were_short.is_empty() or plan_stretches(layout, usual.gaps) is not none { continue }
+
+    options = fitting_two_gap_sections(layout)
+    plan = propose(layout) catch TooShort(error) { error.plan }
+    if were_short.all(section => stand_ins(layout, usual, section, options).is_empty()) {
+      expect plan == usual
+      unchanged_count += 1
+      continue
+    }
+
+    sections = plan.sections(layout)
+    expect plan.gaps == isolating(layout, sections).gaps
+    expect is_safe_by_model(layout, plan) and needs_every_section(layout, plan)
+
+    still_short = sections.filter(section => is_short_by_model(layout, section))
+    for section in still_short { expect stand_ins(layout, plan, section, options).is_empty() }
+
+    // Each new section took the place of a short one, and has as few turnouts as it could.
+    added = sections.filter(section => not usual.sections(layout).has(section))
+    expect added.size + still_short.size <= were_short.size
+    for section in added {
+      rivals = stand_ins(layout, plan, section, options)
+      expect rivals.has(section)
+      expect rivals.map(rival => turnouts_in(layout, rival)).min() == turnouts_in(layout, section)
+    }
+
+    if still_short.is_empty() { cured_count += 1 } else { partly_cured_count += 1 }
+  }
+
+  expect unchanged_count > 1000 and cured_count > 10 and partly_cured_count > 100
 }
