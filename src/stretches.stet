@@ -19,6 +19,25 @@ pub data Rank { turnouts: i128, is_new_series: Bool, pieces_outside: i128 }
 
 pub Rank is Ordered
 
+pub spec fn Stretch.is_in(self, layout: Layout) -> Bool {
+  is_step(layout, @entry) and @exit < layout.joints.size
+}
+
+// The pieces between its two gaps, in the layout's order. This goes over the whole layout.
+pub fn Stretch.find_pieces(self, layout: Layout) -> List<PieceId> {
+  proved require @is_in(layout)
+
+  claim never panics
+
+  block_of = find_blocks(layout, Set.of([@entry.joint, @exit]))
+  var pieces = List<PieceId>()
+  for piece, block in block_of {
+    if block == block_of[@entry.to] { pieces.push(piece) }
+  }
+
+  pieces
+}
+
 // It's none if no such sections would do. Ties go to the series that have one of `usual_gaps`.
 pub fn plan_stretches(layout: Layout, usual_gaps: Set<JointId>) -> Plan? {
   claim never panics
@@ -49,9 +68,7 @@ pub fn find_stretches(layout: Layout, usual_gaps: Set<JointId>) -> List<List<Str
 }
 
 spec fn are_in_layout(layout: Layout, stretches: [Stretch]) -> Bool {
-  every stretch in stretches {
-    is_step(layout, stretch.entry) and stretch.exit < layout.joints.size
-  }
+  every stretch in stretches { stretch.is_in(layout) }
 }
 
 // Begins with a cut in each stretch's series, and closes each one that can be, from the worst up.
@@ -157,7 +174,7 @@ fn contents_of_blocks(layout: Layout, turnouts: [u8], block_of: [BlockId]) -> Li
   contents
 }
 
-pub fn plan_of(layout: Layout, stretches: [Stretch]) -> Plan {
+fn plan_of(layout: Layout, stretches: [Stretch]) -> Plan {
   proved require are_in_layout(layout, stretches)
 
   claim never panics

@@ -6,7 +6,7 @@ import ./forest { Forest }
 import ./layout { JointId, Layout, PieceId }
 import ./plan { Plan, SectionId, cuts_off_every_section, has_polarity, is_safe }
 import ./reversing { agrees }
-import ./stretches { Stretch, find_stretches, plan_of }
+import ./stretches { Stretch, find_stretches }
 
 // Swaps each section that's too short for the best stretch that can take its place, if there is
 // one, and drops the sections that this makes needless.
@@ -20,28 +20,32 @@ pub fn swap_short_sections(layout: Layout, first: Plan) -> Plan {
   claim terminates
   claim is_safe(layout, result)
 
-  stretches = find_stretches(layout, first.gaps).flat_map(series => series)
-  var options = Options { best_first: stretches.sorted_by(stretch => stretch.rank) }
+  var candidates = find_candidates(layout, first.gaps)
   var plan = first, too_short = short_sections(layout, first)
 
-  // For each of these sections, how many of the options are better than what it has now.
+  // Each of these sections has a position among the candidates, and only those before it are
+  // better. It begins past the last one, and each swap moves it up.
   sections = too_short.keys()
-  var better_counts = List<Size>.filled(sections.size, stretches.size), has_changed = true
+  var positions = List<Size>.filled(sections.size, candidates.size), has_changed = true
   while has_changed {
-    decreases better_counts.sum() + Int(has_changed)
+    decreases positions.sum() + Int(has_changed)
     invariant has_polarity(layout, plan) and cuts_off_every_section(layout, plan)
+    invariant are_candidates(layout, candidates)
+    invariant every position in positions { position <= candidates.size }
 
-    spec total = better_counts.sum()
+    spec total = positions.sum()
     has_changed = false
     for at, section in sections {
       invariant has_polarity(layout, plan) and cuts_off_every_section(layout, plan)
-      invariant better_counts.sum() + Int(has_changed) <= total
+      invariant are_candidates(layout, candidates)
+      invariant every position in positions { position <= candidates.size }
+      invariant positions.sum() + Int(has_changed) <= total
 
-      (place, swapped) = options.best_swap(layout, plan, section, better_counts[at]) else continue
-      plan = swapped
+      best = best_swap(layout, plan, section, edit candidates[..positions[at]]) else continue
+      positions[at] = best.position
+      plan = best.plan
       too_short.swap_remove(section)
       drop_needless_sections(layout, edit plan, too_short)
-      better_counts[at] = place
       has_changed = true
     }
   }
@@ -51,38 +55,62 @@ pub fn swap_short_sections(layout: Layout, first: Plan) -> Plan {
   plan
 }
 
-// A stretch's pieces take a while to find, so they're found when they're first needed, and kept.
-type Options { best_first: List<Stretch>, pieces_by_place: Map<Int, List<PieceId>> = Map() }
+// A stretch that may take a section's place. Its pieces take a while to find, so that list is empty
+// until it's first needed.
+type Candidate { stretch: Stretch, pieces: List<PieceId> = [] }
 
-// The first option, before the one at `limit`, that can replace the section, and the plan it makes.
-// It's none for a section that has been dropped, since that leaves nothing to cure.
-fn Options.best_swap(
-  edit self,
+// The best comes first.
+fn find_candidates(layout: Layout, usual_gaps: Set<JointId>) -> List<Candidate> {
+  claim never panics
+  claim terminates
+  claim are_candidates(layout, result)
+
+  find_stretches(layout, usual_gaps)
+    .flat_map(series => series)
+    .sorted_by(stretch => stretch.rank)
+    .map(stretch => Candidate { stretch })
+}
+
+spec fn are_candidates(layout: Layout, candidates: [Candidate]) -> Bool {
+  every candidate in candidates { candidate.stretch.is_in(layout) }
+}
+
+// The plan in which the candidate at this position has taken a section's place.
+data Swap { position: Size, plan: Plan }
+
+// Uses the first of the candidates that can replace the section. It's none for a section that has
+// been dropped, since that leaves nothing to cure.
+fn best_swap(
   layout: Layout,
   plan: Plan,
   section: SectionId,
-  limit: Size,
-) -> (Size, Plan)? {
+  edit candidates: [Candidate],
+) -> Swap? {
+  proved require are_candidates(layout, candidates)
+
   claim never panics
   claim terminates
-  claim if result is some((place, swapped)) {
-    place < limit and is_safe(layout, swapped) and has_polarity(layout, swapped)
+  claim are_candidates(layout, candidates)
+  claim if result is some(best) {
+    best.position < candidates.size
+      and is_safe(layout, best.plan)
+      and has_polarity(layout, best.plan)
   }
 
   rest = Plan { ..plan, section_of: plan.section_of.filter((_, id) => id != section) }
   cures = find_cures(layout, rest)
-  for place, stretch in @best_first.first_items(limit) {
+  for position, edit candidate in candidates {
+    stretch = candidate.stretch
     if not cures.has(stretch.exit) { continue }
-    pieces =
-      @pieces_by_place.get_or_insert_by(place, () => plan_of(layout, [stretch]).section_of.keys())
-    if pieces.any(piece => rest.section_of.has(piece)) { continue }
+    if candidate.pieces.is_empty() { candidate.pieces = stretch.find_pieces(layout) }
+    if candidate.pieces.any(piece => rest.section_of.has(piece)) { continue }
 
     var swapped = rest
     swapped.gaps.extend([stretch.entry.joint, stretch.exit])
-    for piece in pieces { swapped.section_of[piece] = section }
+    for piece in candidate.pieces { swapped.section_of[piece] = section }
 
     // The search is only tested, so its answer has to pass the check, which is proved.
-    if find_wiring_faults(layout, swapped).is_empty() { return (place, swapped) }
+    if find_wiring_faults(layout, swapped).is_empty() { return Swap { position, plan: swapped } }
   }
 
   none
