@@ -94,19 +94,19 @@ fn move_clashes(
 
   trees = Forest.grow(layout, is_live, is_closed)
   clashes_over = count_loops_over(layout, trees, clashes)
-  ranks = layout.joint_ids()
-    .map(id => Rank { clashes: clashes_over[id], run_length: run_lengths[id], id })
+  merits = layout.joint_ids()
+    .map(id => Merit { clashes: clashes_over[id], run_length: run_lengths[id], id })
   var is_usable = find_bottlenecks(layout, trees, is_closed)
   var voters = Map<JointId, List<JointId>>(), has_moved = false
-  vote(layout, trees, ranks, is_usable, clashes, edit voters)
+  vote(layout, trees, merits, is_usable, clashes, edit voters)
 
-  bottlenecks = layout.joint_ids().filter(id => is_usable[id]).sorted_by(id => ranks[id])
+  bottlenecks = layout.joint_ids().filter(id => is_usable[id]).sorted_by(id => merits[id])
   for bottleneck in reverse bottlenecks {
     invariant are_all_live(trees, voters)
 
     its_voters = voters.swap_remove(bottleneck) else continue
     if not is_usable[bottleneck] {
-      vote(layout, trees, ranks, is_usable, its_voters, edit voters)
+      vote(layout, trees, merits, is_usable, its_voters, edit voters)
       continue
     }
 
@@ -121,24 +121,24 @@ fn move_clashes(
   has_moved
 }
 
-// How good a place a joint is for a clash. It's best if many clashes' loops pass over it, and then
-// if its run is long.
-data Rank { clashes: Int, run_length: Int, id: JointId }
+// How good a place a joint is for a clash. The highest is best: the one that most clashes' loops
+// pass over, and then the one with the longest run.
+data Merit { clashes: Int, run_length: Int, id: JointId }
 
-Rank is Ordered
+Merit is Ordered
 
 // Lists each of the clashes under the best usable bottleneck on its path, if moving there is a
 // gain.
 fn vote(
   layout: Layout,
   trees: Forest,
-  ranks: [Rank],
+  merits: [Merit],
   is_usable: [Bool],
   clashes: [JointId],
   edit voters: Map<JointId, List<JointId>>,
 ) {
   proved require trees.spans(layout) and are_live(trees, clashes) and are_all_live(trees, voters)
-  proved require ranks.size == layout.joints.size and is_usable.size == layout.joints.size
+  proved require merits.size == layout.joints.size and is_usable.size == layout.joints.size
 
   claim never panics
   claim terminates
@@ -149,9 +149,9 @@ fn vote(
 
     candidates = trees.loop_through(layout, clash)
       .map(step => step.joint)
-      .filter(id => is_usable[id] and ranks[id].run_length > 0)
-    best = candidates.max_by(id => ranks[id]) else continue
-    if (ranks[best].clashes, ranks[best].run_length) > (1, ranks[clash].run_length) {
+      .filter(id => is_usable[id] and merits[id].run_length > 0)
+    best = candidates.max_by(id => merits[id]) else continue
+    if (merits[best].clashes, merits[best].run_length) > (1, merits[clash].run_length) {
       voters.get_or_insert(best, []).push(clash)
     }
   }

@@ -28,7 +28,7 @@ Command is cli.Cli
 ProposeOptions is cli.Cli
 
 const exit_ok: u8 = 0
-const exit_shorts: u8 = 1
+const exit_problem_found: u8 = 1  // A conflict, any fault in a plan, or an incurable layout.
 const exit_bad_input: u8 = 2
 const exit_lost_output: u8 = 3
 
@@ -68,7 +68,7 @@ fn list_conflicts(layout: Layout) -> Answer {
   found = find_conflicts(layout)
   Answer {
     text: report.conflicts(layout, found),
-    exit_code: if found.is_empty() { exit_ok } else { exit_shorts },
+    exit_code: if found.is_empty() { exit_ok } else { exit_problem_found },
   }
 }
 
@@ -83,10 +83,10 @@ fn propose_plan(layout: Layout, is_shared: Bool) -> Answer {
   plan = (if is_shared { propose_shared(layout) } else { propose(layout) }) catch e {
     match e {
       Incurable(error) => {
-        fail Refusal { message: report.incurable(layout, error), exit_code: exit_shorts }
+        fail Refusal { message: report.incurable(layout, error), exit_code: exit_problem_found }
       }
       TooShort(error) => {
-        return Answer { text: report.short_proposal(layout, error), exit_code: exit_shorts }
+        return Answer { text: report.short_proposal(layout, error), exit_code: exit_problem_found }
       }
     }
   }
@@ -115,7 +115,7 @@ fn check_plan(layout: Layout, written: Plan) -> Answer {
   faults = find_faults(layout, plan)
   Answer {
     text: report.verdict(layout, plan, faults),
-    exit_code: if faults.is_empty() { exit_ok } else { exit_shorts },
+    exit_code: if faults.is_empty() { exit_ok } else { exit_problem_found },
   }
 }
 

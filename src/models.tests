@@ -159,7 +159,8 @@ pub fn fitting_two_gap_sections(layout: Layout) -> List<List<PieceId>> {
   })
 }
 
-pub fn turnouts_in(layout: Layout, pieces: [PieceId]) -> Int {
+// The turnouts and the open ends.
+pub fn junctions_in(layout: Layout, pieces: [PieceId]) -> Int {
   pieces.count(piece => layout.pieces[piece].kind.end_count > 2)
     + layout.open_ends().count(end => pieces.has(end.piece))
 }

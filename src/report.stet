@@ -11,7 +11,7 @@ pub fn conflicts(layout: Layout, found: [Conflict]) -> Text {
   no_plan = Plan {}
   var text = if found.is_empty() { "No conflicts.\n" } else { "" }
   for conflict in found {
-    text += "Conflict: {route(layout, no_plan, conflict.path)}\n"
+    text += "Conflict: {path_text(layout, no_plan, conflict.path)}\n"
   }
 
   text + open_ends(layout)
@@ -74,8 +74,8 @@ pub fn verdict(layout: Layout, plan: Plan, faults: [Fault]) -> Text {
 fn describe_fault(layout: Layout, plan: Plan, fault: Fault) -> Text {
   match fault {
     :missing_gap(joint) => "Missing gap: a section ends where {joint_name(layout, joint)}"
-    :short(path) => "Short, with no gap on it: {route(layout, plan, path)}"
-    :unswitched(path) => "Never enters and leaves a section: {route(layout, plan, path)}"
+    :short(path) => "Short, with no gap on it: {path_text(layout, plan, path)}"
+    :unswitched(path) => "Never enters and leaves a section: {path_text(layout, plan, path)}"
     :too_short(bridge) => too_short(layout, bridge)
   }
 }
@@ -95,7 +95,7 @@ fn piece_names(layout: Layout, pieces: [PieceId]) -> Text {
 }
 
 // The pieces along a closed path, with the first one again at the end. A bar is a gap.
-fn route(layout: Layout, plan: Plan, path: [Step]) -> Text {
+fn path_text(layout: Layout, plan: Plan, path: [Step]) -> Text {
   var text = layout.pieces[path[0].from].name
   for step in path {
     text += if plan.gaps.has(step.joint) { " | " } else { " > " }

@@ -57,16 +57,16 @@ test "an answer has a line for each conflict or fault, and then the open ends" {
     if found.is_empty() { continue }
 
     ending = open_ends_line(layout)
-    routes = found.map(conflict => {
+    paths = found.map(conflict => {
       names = conflict.path.map(step => "p{step.from}")
       "{names.join(" > ")} > {names[0]}"
     })
 
-    expect conflicts(layout, found) == routes.map(line => "Conflict: {line}\n").join("") + ending
+    expect conflicts(layout, found) == paths.map(line => "Conflict: {line}\n").join("") + ending
 
     faults = find_faults(layout, Plan {})
     expect verdict(layout, Plan {}, faults)
-      == routes.map(line => "Short, with no gap on it: {line}\n").join("") + ending
+      == paths.map(line => "Short, with no gap on it: {line}\n").join("") + ending
     most_faults = max(most_faults, faults.size)
   }
 

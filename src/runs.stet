@@ -1,4 +1,4 @@
-// A run is a whole stretch of plain track, as from one turnout to the next. A run makes the best
+// A run is all the plain track in a row, as from one turnout to the next. A run makes the best
 // section: it takes just two gaps, and has room for as long a train as can be.
 import graph { UnionFind }
 import ./layout { Joint, Kind, Layout, PieceId }

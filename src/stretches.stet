@@ -12,12 +12,12 @@ import ./series { are_steps, find_series }
 import ./wiring { Wiring }
 
 // A section that fits, and has no conflict inside it.
-pub data Stretch { entry: Step, exit: JointId, rank: Rank, cures_all: Bool }
+pub data Stretch { entry: Step, exit: JointId, cost: Cost, cures_all: Bool }
 
-// The lowest is best.
-pub data Rank { turnouts: i128, is_new_series: Bool, pieces_outside: i128 }
+// The lowest is best. A junction is a turnout, or an open end, since more track may lie beyond it.
+pub data Cost { junctions: i128, is_new_series: Bool, pieces_outside: i128 }
 
-pub Rank is Ordered
+pub Cost is Ordered
 
 pub spec fn Stretch.is_in(self, layout: Layout) -> Bool {
   is_step(layout, @entry) and @exit < layout.joints.size
@@ -44,8 +44,8 @@ pub fn plan_stretches(layout: Layout, usual_gaps: Set<JointId>) -> Plan? {
   claim terminates
 
   var stretches =
-    find_stretches(layout, usual_gaps).filter_map(series => series.min_by(stretch => stretch.rank))
-  stretches.sort_by(stretch => stretch.rank)
+    find_stretches(layout, usual_gaps).filter_map(series => series.min_by(stretch => stretch.cost))
+  stretches.sort_by(stretch => stretch.cost)
   if stretches.first_where(stretch => stretch.cures_all) is some(single) {
     return plan_of(layout, [single])
   }
@@ -60,10 +60,10 @@ pub fn find_stretches(layout: Layout, usual_gaps: Set<JointId>) -> List<List<Str
   claim every stretches in result { are_in_layout(layout, stretches) }
 
   train = layout.train else return []
-  turnouts = List.filled_by(layout.pieces.size, piece => count_turnouts(layout, piece))
+  junctions = List.filled_by(layout.pieces.size, piece => count_junctions(layout, piece))
   find_series(layout).map(series => {
     is_new_series = not series.any(step => usual_gaps.has(step.joint))
-    stretches_along(layout, train, series, turnouts, is_new_series)
+    stretches_along(layout, train, series, junctions, is_new_series)
   })
 }
 
@@ -100,33 +100,33 @@ fn stretches_along(
   layout: Layout,
   train: Length,
   series: [Step],
-  turnouts: [u8],
+  junctions: [u8],
   is_new_series: Bool,
 ) -> List<Stretch> {
   proved require layout.train is not none and are_steps(layout, series)
-  proved require turnouts.size == layout.pieces.size
+  proved require junctions.size == layout.pieces.size
 
   claim never panics
   claim terminates
   claim are_in_layout(layout, result)
 
   block_of = find_blocks(layout, Set.of(series.map(step => step.joint)))
-  contents = contents_of_blocks(layout, turnouts, block_of)
+  contents = contents_of_blocks(layout, junctions, block_of)
   cures_all = not contents.any(block => block.has_conflict)
   var stretches = List<Stretch>()
   for at, entry in series {
     var best: Stretch? = none
     within_reach = distances_from(layout, entry.joint, train)
-    var rank = Rank { turnouts: 0, is_new_series, pieces_outside: layout.pieces.size }
+    var cost = Cost { junctions: 0, is_new_series, pieces_outside: layout.pieces.size }
     for exit in series[at + 1..] + series[..at] {
       block = contents[block_of[exit.from]]
       if block.has_conflict { break }
 
-      rank.turnouts += block.turnouts
-      rank.pieces_outside -= block.pieces
+      cost.junctions += block.junctions
+      cost.pieces_outside -= block.pieces
       if within_reach.to(layout.joints[exit.joint]) is not none { continue }
-      if best is some(other) and other.rank <= rank { continue }
-      best = Stretch { entry, exit: exit.joint, rank, cures_all }
+      if best is some(other) and other.cost <= cost { continue }
+      best = Stretch { entry, exit: exit.joint, cost, cures_all }
     }
 
     if best is some(stretch) { stretches.push(stretch) }
@@ -135,17 +135,16 @@ fn stretches_along(
   stretches
 }
 
-// An open end counts as a turnout, since more track may lie beyond it.
-fn count_turnouts(layout: Layout, piece: PieceId) -> u8 {
+fn count_junctions(layout: Layout, piece: PieceId) -> u8 {
   open_ends = layout.ends_of(piece).count(end => layout.joint_at(end) is none)
   u8(open_ends + Int(layout.pieces[piece].kind.has_branches()))
 }
 
-data Contents { turnouts: Size = 0, pieces: Size = 0, has_conflict: Bool = false }
+data Contents { junctions: Size = 0, pieces: Size = 0, has_conflict: Bool = false }
 
 // What's in each block, by its id.
-fn contents_of_blocks(layout: Layout, turnouts: [u8], block_of: [BlockId]) -> List<Contents> {
-  proved require turnouts.size == layout.pieces.size and block_of.size == layout.pieces.size
+fn contents_of_blocks(layout: Layout, junctions: [u8], block_of: [BlockId]) -> List<Contents> {
+  proved require junctions.size == layout.pieces.size and block_of.size == layout.pieces.size
   proved require every block in block_of { block < layout.pieces.size }
 
   claim never panics
@@ -154,9 +153,9 @@ fn contents_of_blocks(layout: Layout, turnouts: [u8], block_of: [BlockId]) -> Li
   var contents = List.filled(layout.pieces.size, Contents {})
   for piece, block in block_of {
     invariant contents.size == block_of.size
-    invariant every each in contents { each.turnouts <= 255 * piece and each.pieces <= piece }
+    invariant every each in contents { each.junctions <= 255 * piece and each.pieces <= piece }
 
-    contents[block].turnouts += turnouts[piece]
+    contents[block].junctions += junctions[piece]
     contents[block].pieces += 1
   }
 

@@ -2,7 +2,7 @@ import ./generators { random_layout, with_lengths }
 import ./helpers { isolating, section_names }
 import ./models {
   fitting_two_gap_sections, is_safe_by_model, needs_every_section, overlaps, shorts, stand_ins,
-  turnouts_in,
+  junctions_in,
 }
 import ./reading { read_layout }
 
@@ -51,11 +51,11 @@ test "if one section would do, the plan has just one, with as few turnouts as ca
   for layout in trial_layouts() {
     enough = fitting_two_gap_sections(layout)
       .filter(section => is_safe_by_model(layout, isolating(layout, [section])))
-    fewest = enough.map(section => turnouts_in(layout, section)).min() else continue
+    fewest = enough.map(section => junctions_in(layout, section)).min() else continue
     plan = try plan_stretches(layout, Set())
     expect plan.sections(layout) is [section]
       and enough.has(section)
-      and turnouts_in(layout, section) == fewest
+      and junctions_in(layout, section) == fewest
       and plan.gaps == isolating(layout, [section]).gaps
     found_count += 1
   }
@@ -92,7 +92,7 @@ test "there's a plan just if two-gap sections would do, and none of its sections
     for section in sections {
       expect options.has(section)
       for rival in stand_ins(layout, plan, section, options) {
-        expect turnouts_in(layout, rival) >= turnouts_in(layout, section)
+        expect junctions_in(layout, rival) >= junctions_in(layout, section)
       }
     }
 

@@ -67,7 +67,7 @@ fn find_candidates(layout: Layout, usual_gaps: Set<JointId>) -> List<Candidate> 
 
   find_stretches(layout, usual_gaps)
     .flat_map(series => series)
-    .sorted_by(stretch => stretch.rank)
+    .sorted_by(stretch => stretch.cost)
     .map(stretch => Candidate { stretch })
 }
 

@@ -2,7 +2,7 @@ import ./generators { random_layout, with_lengths }
 import ./helpers { isolating, section_names }
 import ./models {
   fitting_two_gap_sections, is_safe_by_model, is_short_by_model, needs_every_section, stand_ins,
-  turnouts_in,
+  junctions_in,
 }
 import ./proposing { TooShort, propose }
 import ./reading { read_layout }
@@ -123,7 +123,7 @@ test "a section stays too short only if no two-gap section that fits could take 
     for section in added {
       rivals = stand_ins(layout, plan, section, options)
       expect rivals.has(section)
-      expect rivals.map(rival => turnouts_in(layout, rival)).min() == turnouts_in(layout, section)
+      expect rivals.map(rival => junctions_in(layout, rival)).min() == junctions_in(layout, section)
     }
 
     if still_short.is_empty() { cured_count += 1 } else { partly_cured_count += 1 }
