@@ -43,11 +43,7 @@ fn close_in_order(
   claim result.size == layout.joints.size
 
   var is_closed = List.filled(layout.joints.size, false), wiring = Wiring.new()
-  for id in live {
-    if wiring.clashes_at(layout.joints[id]) { continue }
-    wiring.connect(layout.joints[id])
-    is_closed[id] = true
-  }
+  for id in live { is_closed[id] = wiring.try_connect(layout.joints[id]) }
 
   // Every round that moves a clash lowers the cost. Stopping if one didn't shows that this ends.
   var best = cost(live, run_lengths, is_closed)

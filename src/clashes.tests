@@ -77,11 +77,7 @@ test "a long layout takes only a few rounds of moves" {
     is_live = layout.joints.map(_ => true)
     for order in [layout.joint_ids(), layout.joint_ids().reversed()] {
       var is_closed = layout.joints.map(_ => false), wiring = Wiring.new(), rounds = 0
-      for id in order {
-        is_closed[id] = not wiring.clashes_at(layout.joints[id])
-        if is_closed[id] { wiring.connect(layout.joints[id]) }
-      }
-
+      for id in order { is_closed[id] = wiring.try_connect(layout.joints[id]) }
       while move_clashes(layout, is_live, run_lengths, edit is_closed) { rounds += 1 }
       expect rounds <= 10
     }

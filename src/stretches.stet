@@ -84,13 +84,11 @@ fn needed_stretches(layout: Layout, best_first: [Stretch]) -> List<Stretch>? {
   var wiring = Wiring.new(), needed = List<Stretch>()
   for id, joint in layout.joints {
     if cuts.has(id) { continue }
-    if wiring.clashes_at(joint) { return none }
-    wiring.connect(joint)
+    if not wiring.try_connect(joint) { return none }
   }
 
   for stretch in reverse best_first {
-    joint = layout.joints[stretch.exit]
-    if wiring.clashes_at(joint) { needed.push(stretch) } else { wiring.connect(joint) }
+    if not wiring.try_connect(layout.joints[stretch.exit]) { needed.push(stretch) }
   }
 
   needed
@@ -163,11 +161,7 @@ fn contents_of_blocks(layout: Layout, junctions: [u8], block_of: [BlockId]) -> L
   for joint in layout.joints {
     block = block_of[joint.first.piece]
     if block != block_of[joint.second.piece] { continue }
-    if wiring.clashes_at(joint) {
-      contents[block].has_conflict = true
-    } else {
-      wiring.connect(joint)
-    }
+    if not wiring.try_connect(joint) { contents[block].has_conflict = true }
   }
 
   contents

@@ -57,9 +57,11 @@ pub spec fn is_matched(polarity: [Rail], joint: Joint) -> Bool {
   joint.is_crossed == (polarity.get(joint.first.piece) != polarity.get(joint.second.piece))
 }
 
-// Whether closing this joint would cause a short.
-pub fn Wiring.clashes_at(edit self, joint: Joint) -> Bool {
-  @net_of(joint.first.piece, :a) == @net_of(joint.second.piece, joint.rail_across(:b))
+// Closes the joint unless that would cause a short, and returns whether it did.
+pub fn Wiring.try_connect(edit self, joint: Joint) -> Bool {
+  clashes = @net_of(joint.first.piece, :a) == @net_of(joint.second.piece, joint.rail_across(:b))
+  if not clashes { @connect(joint) }
+  not clashes
 }
 
 // Whether closing all of these joints would cause a short. They have to lead out of one connected
