@@ -2,7 +2,7 @@
 import ./clashes { choose_closed_joints }
 import ./forest { Forest }
 import ./layout { JointId, Layout, Rail }
-import ./reversing { Polarity, Step, agrees, agrees_at, confirm_reversing, is_reversing }
+import ./reversing { Polarity, Step, agrees, agrees_at, is_reversing }
 
 // A reversing path, and the joint on it where the survey's polarity clashes.
 pub data Conflict { joint: JointId, path: List<Step> }
@@ -66,12 +66,7 @@ pub fn survey(layout: Layout, is_live: [Bool]) -> Survey {
   var conflicts = List<Conflict>()
   for id, joint in layout.joints {
     if not is_live[id] or agrees(trees.polarity, joint) { continue }
-    path = trees.loop_through(layout, id)
-    if not (confirm_reversing(layout, path) and path.all(step => is_live[step.joint])) {
-      panic("a clash and the tree around it make a live reversing path")
-    }
-
-    conflicts.push(Conflict { joint: id, path })
+    conflicts.push(Conflict { joint: id, path: trees.loop_through(layout, id) })
   }
 
   Survey { polarity: trees.polarity, conflicts }

@@ -35,7 +35,8 @@ pub spec fn is_reversing(layout: Layout, path: [Step]) -> Bool {
     and rail_after(layout, path, path.size) == :b
 }
 
-// Follows a path that a search has found, to see whether it really is a reversing one.
+// Only the tests call this. They can't run `is_reversing`, which the proofs rest on, so they try it
+// on examples through this function, which is proved to agree with it.
 pub fn confirm_reversing(layout: Layout, path: [Step]) -> Bool {
   claim result == is_reversing(layout, path)
 
