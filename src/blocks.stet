@@ -54,6 +54,11 @@ pub fn switch_blocks(
 
   var plan = Plan { gaps }
   for piece, block in block_of {
+    invariant every other, its_block in block_of {
+      plan.section_of.get(other)
+        == if other < piece and is_switched(its_block) { its_block } else { none }
+    }
+
     if is_switched(block) { plan.section_of[piece] = block }
   }
 

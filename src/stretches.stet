@@ -79,6 +79,7 @@ fn needed_stretches(layout: Layout, best_first: [Stretch]) -> List<Stretch>? {
   proved require are_in_layout(layout, best_first)
 
   claim never panics
+  claim if result is some(stretches) { are_in_layout(layout, stretches) }
 
   cuts = Set.of(best_first.map(stretch => stretch.exit))
   var wiring = Wiring.new(), needed = List<Stretch>()
