@@ -3,7 +3,7 @@
 import server/scenarios { CommandResult, run_command, start_command, write_file }
 import ./generators { random_gaps, random_layout, with_lengths }
 import ./helpers { no_train }
-import ./samples { balloon_text, dumbbell_text, oval_text, twins_text, wye_text }
+import ./samples { balloon_text, oval_text, twins_text, wye_text }
 
 pub fn with_tool(scene: fn()) {
   files = [("oval", oval_text), ("balloon", balloon_text), ("wye", wye_text), ("twins", twins_text)]
@@ -15,15 +15,6 @@ pub fn problem_found(stdout: Str) -> CommandResult { CommandResult { exit_code: 
 
 pub fn refused(message: Str) -> CommandResult {
   CommandResult { exit_code: 2, stderr: "polarity: {message}\n" }
-}
-
-const readme_text: Str = embed "../README.md"
-
-test "README.md's example of --share has a train, and prints what's shown there" {
-  layout = reading.read_layout(dumbbell_text)
-  shown = propose_plan(layout, true).text.lines().map(line => "    {line}\n").join("")
-  expect layout.train is not none
-  expect readme_text.contains("propose --share layouts/dumbbell.txt\n{shown}\n")
 }
 
 // What each command answers, with and without --share, and for plans that pass and that don't.

@@ -2,6 +2,7 @@
 import server/scenarios { CommandResult, run_command, write_file }
 import ../helpers { no_train }
 import ../main { problem_found, with_tool }
+import ../reading { read_layout }
 import ../samples { dumbbell_text, dumbbell_track, dumbbell_with_train }
 
 const dumbbell_plan: Str = """
@@ -37,6 +38,17 @@ test "with --share, the sections are printed as one, which check passes" with sc
     expect run_command("check dumbbell -", input: result.stdout) == CommandResult {
       stdout: "The plan is safe.\nSwitch the polarity of: w1 w2 e1 e2\n{no_train}",
     }
+  })
+}
+
+const readme_text: Str = embed "../../README.md"
+
+test "README.md's example of --share has a train, and prints what's shown there" with scenarios {
+  with_tool(() => {
+    result = run_command("propose --share -", input: dumbbell_text)
+    shown = result.stdout.lines().map(line => "    {line}\n").join("")
+    expect read_layout(dumbbell_text).train is not none
+    expect readme_text.contains("propose --share layouts/dumbbell.txt\n{shown}\n")
   })
 }
 
