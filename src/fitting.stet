@@ -98,6 +98,10 @@ pub fn find_bridges(layout: Layout, plan: Plan) -> List<Bridge> {
   prove every section: SectionId {
     if not section_fits(layout, plan, section) { has_bridge(plan, bridges, section) }
   } by {
+    if every piece in 0..layout.pieces.size { plan.section_of.get(piece) != section } {
+      empty_section_fits(layout, plan, section)
+    }
+
     prove any piece in 0..layout.pieces.size { plan.section_of.get(piece) == section }
   }
 
@@ -247,4 +251,9 @@ spec fn has_none_closer(
       }
     }
   }
+}
+
+pub proof fn empty_section_fits(layout: Layout, plan: Plan, section: SectionId) {
+  require every piece in 0..layout.pieces.size { plan.section_of.get(piece) != section }
+  claim section_fits(layout, plan, section)
 }

@@ -46,11 +46,6 @@ proof fn same_pieces_fit_alike(
   claim section_fits(layout, plan, section) == section_fits(layout, other, twin)
 }
 
-proof fn empty_section_fits(layout: Layout, plan: Plan, section: SectionId) {
-  require every piece in 0..layout.pieces.size { plan.section_of.get(piece) != section }
-  claim section_fits(layout, plan, section)
-}
-
 proof fn kept_sections_fit(layout: Layout, before: Plan, after: Plan) {
   require keeps_whole_sections(layout, before, after)
   require every piece in 0..layout.pieces.size {
@@ -63,7 +58,7 @@ proof fn kept_sections_fit(layout: Layout, before: Plan, after: Plan) {
     if any piece in 0..layout.pieces.size { after.section_of.get(piece) == section } {
       same_pieces_fit_alike(layout, before, section, after, section)
     } else {
-      empty_section_fits(layout, after, section)
+      fitting.empty_section_fits(layout, after, section)
     }
   }
 }
