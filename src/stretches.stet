@@ -112,12 +112,13 @@ fn stretches_along(
   block_of = find_blocks(layout, Set.of(series.map(step => step.joint)))
   contents = contents_of_blocks(layout, junctions, block_of)
   cures_all = not contents.any(block => block.has_conflict)
+  twice_around = series + series
   var stretches = List<Stretch>()
   for at, entry in series {
     var best: Stretch? = none
     within_reach = distances_from(layout, entry.joint, train)
     var cost = Cost { junctions: 0, is_new_series, pieces_outside: layout.pieces.size }
-    for exit in series[at + 1..] + series[..at] {
+    for exit in twice_around[at + 1..at + series.size] {
       block = contents[block_of[exit.from]]
       if block.has_conflict { break }
 
