@@ -41,6 +41,8 @@ pub fn choose_sections(layout: Layout, gaps: Set<JointId>) -> Plan {
     drop_short_sections(layout, edit plan, too_short)
     spec longer = plan
     drop_needless_sections(layout, edit plan, too_short)
+
+    // Each step drops only whole sections, so the others are still blocks, and fit if they did.
     proof keeping_whole_sections(layout, blocks, longer)
     proof keeping_whole_sections(layout, longer, plan)
     proof checking.any_polarity_shows_safety(layout, plan)
